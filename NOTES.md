@@ -1,0 +1,14 @@
+# Notes
+
+## Open questions
+- Should the once-per-turn pulse also correct the position? SPEC.md only says that it exposes lost
+  counts, so they're reported beside the position, which is left as it was counted.
+
+## Rules that must always hold
+1. Valid steps forward and back cancel exactly, however often a counter wraps.
+2. An impossible transition is counted as an error, and is never guessed into a direction.
+3. While no pulse arrives, the reported speed never rises.
+4. The reported speed is zero once no pulse has arrived for the stopping timeout.
+5. Lost counts show at the next once-per-turn pulse, and none are reported if none were lost.
+6. Learning the spacing of the marks never changes the position.
+7. Input that's refused changes nothing.
