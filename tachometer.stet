@@ -7,9 +7,11 @@ pub module
 
 import ./core/quadrature
 import ./core/tracker { Tracker }
+import ./core/wrapping
 
 pub type Direction = tracker.Direction
 pub type Lines = quadrature.Lines
+pub type Modulus = wrapping.Modulus
 pub type Problem = tracker.Problem
 pub type Reading = tracker.Reading
 
@@ -42,3 +44,45 @@ pub fn QuadratureEncoder.update(edit self, time: Duration, lines: Lines) -> igno
 }
 
 pub fn QuadratureEncoder.reading(self) -> Reading { @tracker.reading() }
+
+// Follows an encoder by snapshots of a counter that runs from 0 to `modulus - 1` and wraps around.
+// Take them often enough that it moves by less than half of that range from one to the next.
+pub type CounterEncoder { modulus: Modulus, count: Int, tracker: Tracker }
+  where 0 <= count < modulus
+
+// Starts at position 0, with the counter as it is at the given time.
+pub fn CounterEncoder.new(modulus: Modulus, time: Duration, count: Int) -> CounterEncoder
+    fails Problem {
+  check_count(count, modulus)
+  CounterEncoder { modulus, count, tracker: Tracker.new(time) }
+}
+
+// Takes a snapshot. Returns the counts moved, or none if the counter moved by exactly half its
+// range, which is counted as an error.
+pub fn CounterEncoder.update(edit self, time: Duration, count: Int) -> ignorable Int?
+    fails Problem {
+  claim if succeeds {
+    @count == count and result == wrapping.counts_between(old @count, count, @modulus)
+  }
+
+  claim if succeeds {
+    @tracker.has_counted(old @tracker, result)
+  } else {
+    identical(self, old self)
+  }
+
+  check_count(count, @modulus)
+  counts = wrapping.counts_between(@count, count, @modulus)
+  @tracker.update(time, counts)
+  @count = count
+  counts
+}
+
+pub fn CounterEncoder.reading(self) -> Reading { @tracker.reading() }
+
+// A count outside the range means that the modulus is wrong, and then so would every wrap be.
+fn check_count(count: Int, modulus: Modulus) fails Problem {
+  claim succeeds == (0 <= count < modulus)
+
+  if count < 0 or count >= modulus { fail :count_out_of_range }
+}

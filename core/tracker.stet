@@ -3,12 +3,13 @@
 pub type Direction = forward | backward
 
 // Why an input was refused. A refused input changes nothing.
-pub type Problem = time_went_backward | overflow
+pub type Problem = time_went_backward | count_out_of_range | overflow
 
 Problem is Shown {
   fn text(self) -> Text {
     match self {
       :time_went_backward => "the sample is older than the one before it"
+      :count_out_of_range => "the count is negative, or isn't below the counter's modulus"
       :overflow => "the total no longer fits in an Int"
     }
   }

@@ -1,4 +1,4 @@
-import tachometer { Lines, QuadratureEncoder }
+import tachometer { CounterEncoder, Lines, QuadratureEncoder }
 import ./signals { lines_at }
 
 test "a rising before b is forward" {
@@ -45,4 +45,58 @@ test "lines from the past are refused, and can be sent again" {
   var encoder = QuadratureEncoder.new(5ms, lines_at(0))
   expect encoder.update(4ms, lines_at(1)) fails :time_went_backward
   expect encoder.update(5ms, lines_at(1)) == 1
+}
+
+test "a counter is followed across its wrap, in both directions" {
+  var encoder = CounterEncoder.new(65_536, 0s, 65_530)
+  expect encoder.update(1ms, 4) == 10
+  expect encoder.update(2ms, 65_500) == -40
+  expect encoder.reading().position == -30 and encoder.reading().direction == :backward
+}
+
+test "every move of under half the range is found, on every small counter" {
+  for modulus in 3..=12 {
+    furthest = (modulus - 1) / 2
+    for start in 0..modulus {
+      for moved in -furthest..=furthest {
+        var encoder = CounterEncoder.new(modulus, 0s, start)
+        expect encoder.update(1ms, (start + moved).floor_mod(modulus)) == moved
+      }
+    }
+  }
+}
+
+test "a move of half the range is an error, and counting goes on from the new count" {
+  var encoder = CounterEncoder.new(256, 0s, 200)
+  expect encoder.update(1ms, 72) is none
+
+  reading = encoder.reading()
+  expect reading.position == 0 and reading.direction is none and reading.errors == 1
+  expect encoder.update(2ms, 75) == 3
+}
+
+test "the position follows the shaft through any number of wraps" (moves: List<i8>) {
+  var encoder = CounterEncoder.new(257, 0s, 0), shaft = 0
+  for moved in moves {
+    shaft += moved
+    encoder.update(1ms, shaft.floor_mod(257))
+    expect encoder.reading().position == shaft
+  }
+}
+
+test "a count outside the counter's range is refused" {
+  count = each(-1, 256)
+  expect CounterEncoder.new(256, 0s, count) fails :count_out_of_range
+
+  var encoder = CounterEncoder.new(256, 0s, 0)
+  expect encoder.update(1ms, count) fails :count_out_of_range
+}
+
+test "a position that wouldn't fit is refused and not wrapped" {
+  third = Int.max_value() / 3
+  var encoder = CounterEncoder.new(3 * third, 0s, 0)
+  for count in [third, 2 * third, 0] { encoder.update(1ms, count) }
+
+  expect encoder.update(1ms, third) fails :overflow
+  expect encoder.reading().position == 3 * third
 }
