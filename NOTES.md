@@ -12,3 +12,12 @@
 5. Lost counts show at the next once-per-turn pulse, and none are reported if none were lost.
 6. Learning the spacing of the marks never changes the position.
 7. Input that's refused changes nothing.
+
+## Other rules
+- Samples may share a timestamp. One that's older than the sample before it is refused.
+- A reading for a time before the latest sample is the reading as of that sample.
+- The first count after a stop gives no speed, since there's nothing to time it from.
+- Crossing one mark back and forth isn't progress, and doesn't put off the stopping timeout. If the
+  shaft is still behind that mark a `window` after reaching it, the speed is zero.
+- An impossible transition isn't a pulse. The speed is that of the counted travel, so it reads low
+  while counts are being lost.

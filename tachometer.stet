@@ -5,22 +5,30 @@
 
 pub module
 
+import ./core/pulse
 import ./core/quadrature
+import ./core/settings as options
 import ./core/tracker { Tracker }
 import ./core/wrapping
 
-pub type Direction = tracker.Direction
+pub type Direction = pulse.Direction
+pub type Interval = options.Interval
 pub type Lines = quadrature.Lines
 pub type Modulus = wrapping.Modulus
 pub type Problem = tracker.Problem
 pub type Reading = tracker.Reading
+pub type Settings = options.Settings
 
 // Follows an encoder by its two signal lines. Every change of a line is one count.
 pub type QuadratureEncoder { lines: Lines, tracker: Tracker }
 
 // Starts at position 0, with the lines as they are at the given time.
-pub fn QuadratureEncoder.new(time: Duration, lines: Lines) -> QuadratureEncoder {
-  QuadratureEncoder { lines, tracker: Tracker.new(time) }
+pub fn QuadratureEncoder.new(
+  settings: Settings,
+  time: Duration,
+  lines: Lines,
+) -> QuadratureEncoder {
+  QuadratureEncoder { lines, tracker: Tracker.new(settings, time) }
 }
 
 // Takes the state of the lines, either when one changes or by polling. Returns the counts moved,
@@ -38,12 +46,16 @@ pub fn QuadratureEncoder.update(edit self, time: Duration, lines: Lines) -> igno
   }
 
   counts = quadrature.counts_between(@lines, lines)
-  @tracker.update(time, counts)
+  @tracker.update(time, counts, quiet_until: time)
   @lines = lines
   counts
 }
 
-pub fn QuadratureEncoder.reading(self) -> Reading { @tracker.reading() }
+// Returns the position and the speed, taking it that the lines haven't changed since the last
+// update.
+pub fn QuadratureEncoder.reading(self, now: Duration) -> Reading {
+  @tracker.reading(now, quiet_until: now)
+}
 
 // Follows an encoder by snapshots of a counter that runs from 0 to `modulus - 1` and wraps around.
 // Take them often enough that it moves by less than half of that range from one to the next.
@@ -51,10 +63,14 @@ pub type CounterEncoder { modulus: Modulus, count: Int, tracker: Tracker }
   where 0 <= count < modulus
 
 // Starts at position 0, with the counter as it is at the given time.
-pub fn CounterEncoder.new(modulus: Modulus, time: Duration, count: Int) -> CounterEncoder
-    fails Problem {
+pub fn CounterEncoder.new(
+  settings: Settings,
+  modulus: Modulus,
+  time: Duration,
+  count: Int,
+) -> CounterEncoder fails Problem {
   check_count(count, modulus)
-  CounterEncoder { modulus, count, tracker: Tracker.new(time) }
+  CounterEncoder { modulus, count, tracker: Tracker.new(settings, time) }
 }
 
 // Takes a snapshot. Returns the counts moved, or none if the counter moved by exactly half its
@@ -73,12 +89,16 @@ pub fn CounterEncoder.update(edit self, time: Duration, count: Int) -> ignorable
 
   check_count(count, @modulus)
   counts = wrapping.counts_between(@count, count, @modulus)
-  @tracker.update(time, counts)
+  @tracker.update(time, counts, quiet_until: @tracker.sampled_at)
   @count = count
   counts
 }
 
-pub fn CounterEncoder.reading(self) -> Reading { @tracker.reading() }
+// Returns the position and the speed. Nothing is known of the time since the last snapshot, so the
+// speed is held from then until the stopping timeout.
+pub fn CounterEncoder.reading(self, now: Duration) -> Reading {
+  @tracker.reading(now, quiet_until: @tracker.sampled_at)
+}
 
 // A count outside the range means that the modulus is wrong, and then so would every wrap be.
 fn check_count(count: Int, modulus: Modulus) fails Problem {

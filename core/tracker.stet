@@ -1,6 +1,8 @@
 // Keeps what's known of the movement, once an input has been decoded into counts.
 
-pub type Direction = forward | backward
+import ./pulse { Direction, Pulse }
+import ./settings { Settings }
+import ./speed { Speedometer }
 
 // Why an input was refused. A refused input changes nothing.
 pub type Problem = time_went_backward | count_out_of_range | overflow
@@ -21,21 +23,29 @@ pub data Reading {
   position: Int,
   // The way that the latest count went, or none before the first.
   direction: Direction?,
+  // In counts a second, and negative when moving backward.
+  speed: F64,
   // How many impossible transitions there have been.
   errors: Int,
 }
 
 pub type Tracker {
+  pub readonly settings: Settings,
   pub readonly sampled_at: Duration,
-  pub readonly position: Int = 0,
-  pub readonly direction: Direction? = none,
-  pub readonly errors: Int = 0,
+  position: Int = 0,
+  direction: Direction? = none,
+  errors: Int = 0,
+  speedometer: Speedometer = Speedometer.new(),
 }
 
-pub fn Tracker.new(time: Duration) -> Tracker { Tracker { sampled_at: time } }
+pub fn Tracker.new(settings: Settings, time: Duration) -> Tracker {
+  Tracker { settings, sampled_at: time }
+}
 
-// Takes a sample that moved by some counts, or by none if its transition was impossible.
-pub fn Tracker.update(edit self, time: Duration, counts: Int?) fails Problem {
+// Takes a sample that moved by some counts, or by none if its transition was impossible. The old
+// position is known to have held up to `quiet_until`.
+pub fn Tracker.update(edit self, time: Duration, counts: Int?, quiet_until: Duration)
+    fails Problem {
   claim if succeeds { @has_counted(old self, counts) } else { identical(self, old self) }
 
   if time < @sampled_at { fail :time_went_backward }
@@ -43,17 +53,29 @@ pub fn Tracker.update(edit self, time: Duration, counts: Int?) fails Problem {
   match counts {
     none => @errors = @errors.checked_add(1) else fail :overflow
     some(0) => {}
-    some(moved) => {
-      @position = @position.checked_add(moved) else fail :overflow
-      @direction = if moved > 0 { :forward } else { :backward }
-    }
+    some(moved) => @move(Pulse { time, quiet_until, counts: moved })
   }
 
   @sampled_at = time
 }
 
-pub fn Tracker.reading(self) -> Reading {
-  Reading { position: @position, direction: @direction, errors: @errors }
+fn Tracker.move(edit self, pulse: Pulse) fails Problem {
+  position = @position.checked_add(pulse.counts) else fail :overflow
+
+  // The first count after turning round only crosses the same mark again.
+  has_turned = @direction is some(direction) and direction != pulse.direction()
+  distance = F64(pulse.counts).abs() - F64(Int(has_turned))
+  @speedometer.update(pulse, distance, @settings)
+
+  @position = position
+  @direction = pulse.direction()
+}
+
+pub fn Tracker.reading(self, now: Duration, quiet_until: Duration) -> Reading {
+  // A sample can slip in just after the caller has read the clock, so an earlier time isn't a
+  // mistake. It gets the reading as of that sample.
+  speed = @speedometer.speed(max(now, @sampled_at), max(quiet_until, @sampled_at), @settings)
+  Reading { position: @position, direction: @direction, speed, errors: @errors }
 }
 
 // Whether the totals are those of `before`, after one sample with these counts.

@@ -1,7 +1,28 @@
 // Makes the signals that a real encoder would, without using any of the package's logic.
-import tachometer { Lines }
+import tachometer { Lines, QuadratureEncoder, Reading, Settings }
 
 // Two square waves with a period of four counts, the second a count behind the first.
 pub fn lines_at(position: Int) -> Lines {
   Lines { a: (position - 1).floor_mod(4) < 2, b: (position - 2).floor_mod(4) < 2 }
 }
+
+// A shaft that's wired to an encoder. Both start at position 0 and time 0.
+pub data Rig { encoder: QuadratureEncoder, shaft: Int = 0, now: Duration = 0s }
+
+pub fn Rig.new(settings: Settings) -> Rig {
+  Rig { encoder: QuadratureEncoder.new(settings, 0s, lines_at(0)) }
+}
+
+// Waits, and then moves in one jump, so that the encoder sees nothing of the counts in between.
+pub fn Rig.jump(edit self, counts: Int, after: Duration) {
+  @now += after
+  @shaft += counts
+  @encoder.update(@now, lines_at(@shaft))
+}
+
+// Moves one count at a time, at a steady pace.
+pub fn Rig.turn(edit self, counts: Int, interval: Duration) {
+  for _ in 0..counts.abs() { @jump(counts.sign(), interval) }
+}
+
+pub fn Rig.reading(self, after: Duration = 0s) -> Reading { @encoder.reading(@now + after) }
