@@ -8,12 +8,14 @@ pub module
 import ./core/pulse
 import ./core/quadrature
 import ./core/settings as options
+import ./core/speed
 import ./core/tracker { Tracker }
 import ./core/wrapping
 
 pub type Direction = pulse.Direction
 pub type Interval = options.Interval
 pub type Lines = quadrature.Lines
+pub type Method = speed.Method
 pub type Modulus = wrapping.Modulus
 pub type Problem = tracker.Problem
 pub type Reading = tracker.Reading

@@ -15,3 +15,6 @@ pub fn Pulse.direction(self) -> Direction {
 }
 
 pub fn Pulse.is_single(self) -> Bool { @counts is -1 | 1 }
+
+// How long the shaft went unwatched before this sample.
+pub fn Pulse.blind_time(self) -> Duration { @time - @quiet_until }

@@ -6,6 +6,10 @@ pub data Settings {
   // The speed is zero once no pulse has arrived for this long, so one count in this time is the
   // slowest that can be measured.
   stop_timeout: Interval = 1s,
-  // The speed is held for this long after a pulse, which rides out contact bounce.
+  // Fast pulses are counted for this long at a time. The speed is also held for this long after a
+  // pulse, which rides out contact bounce.
   window: Interval = 10ms,
+  // The time constant of the filter on the speed, or 0s for no filter. For a counter, make it
+  // several times as long as the time between snapshots.
+  smoothing: Duration where it >= 0s = 20ms,
 }

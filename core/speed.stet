@@ -9,6 +9,15 @@ import ./settings { Settings }
 // Neither negative nor NaN.
 pub type Magnitude = F64 where it >= 0.0
 
+// Timing measures the speed at every pulse. Counting adds pulses up for a window, which it starts
+// and ends on a pulse, so that no fraction of a count is left over.
+pub type Method = timing | counting
+
+// The counts in a window at which the method changes. They're far apart so that a speed near one
+// of them doesn't make it change back and forth.
+const start_counting_at = 8.0
+const stop_counting_below = 4.0
+
 // A pulse is overdue once the estimated speed would have covered this many gaps. With just one,
 // any jitter or unevenness would make a steady speed dip before each late pulse.
 const overdue_gaps = 2.0
@@ -26,6 +35,9 @@ type Run {
   pending_distance: Magnitude = 0.0,
   // In counts a second.
   estimate: Magnitude = 0.0,
+  // The length of time that the estimate stands for, which is its weight against a new measurement.
+  memory: Duration = 0s,
+  method: Method = :timing,
 }
 
 pub type Speedometer { run: Run? = none }
@@ -42,7 +54,7 @@ pub fn Speedometer.update(edit self, pulse: Pulse, distance: Magnitude, settings
     @run = Run.new(pulse.direction(), pulse.time)
   } else {
     var started = Run.new(pulse.direction(), pulse.quiet_until)
-    started.advance(pulse, distance)
+    started.advance(pulse, distance, settings)
     @run = started
   }
 }
@@ -50,13 +62,18 @@ pub fn Speedometer.update(edit self, pulse: Pulse, distance: Magnitude, settings
 // Returns the speed in counts a second, given that no pulse arrived up to `quiet_until`.
 pub fn Speedometer.speed(self, now: Duration, quiet_until: Duration, settings: Settings) -> F64 {
   run = @run else return 0.0
-  if now - run.reached_at >= settings.stop_timeout { return 0.0 }
+  if run.has_stopped(now, settings) { return 0.0 }
 
   magnitude = run.speed_after(quiet_until - run.reached_at, settings)
   match run.heading {
     :forward => magnitude
     :backward => 0.0 - magnitude  // Negating would turn 0 into -0.
   }
+}
+
+pub fn Speedometer.method(self, now: Duration, settings: Settings) -> Method? {
+  run = try @run
+  if run.has_stopped(now, settings) { none } else { run.method }
 }
 
 fn Run.new(heading: Direction, time: Duration) -> Run {
@@ -71,25 +88,67 @@ fn Run.follow(edit self, pulse: Pulse, distance: Magnitude, settings: Settings) 
     return
   }
 
-  if pulse.direction() != @heading or pulse.time - @reached_at >= settings.stop_timeout {
+  if pulse.direction() != @heading or @has_stopped(pulse.time, settings) {
     self = Run.new(pulse.direction(), @crossed_at)
   }
 
-  @advance(pulse, distance)
+  @advance(pulse, distance, settings)
 }
 
-fn Run.advance(edit self, pulse: Pulse, distance: Magnitude) {
+fn Run.advance(edit self, pulse: Pulse, distance: Magnitude, settings: Settings) {
+  @catch_up(pulse.quiet_until - @reached_at, settings)
   @reached_at = pulse.time
   @crossed_at = pulse.time
   @is_behind_mark = false
   @pending_distance += distance
 
   elapsed = pulse.time - @pending_since
-  if elapsed > 0s {
-    @estimate = @pending_distance / elapsed.float_seconds()
-    @pending_since = pulse.time
-    @pending_distance = 0.0
+  is_due = match @method {
+    :timing => elapsed > 0s
+    :counting => elapsed >= settings.window
   }
+
+  if is_due {
+    @measure(elapsed, settings)
+
+    // A counter can't be counted over less than the time between its snapshots.
+    window = max(settings.window, pulse.blind_time())
+    @method = next_method(@method, counts_in_window: @estimate * window.float_seconds())
+  }
+}
+
+// Goes on from the speed that a silence has left, so that a lone pulse after a sudden halt doesn't
+// bring the old speed back. For the same reason, it drops a window that the halt cut short.
+fn Run.catch_up(edit self, silence: Duration, settings: Settings) {
+  @estimate = @speed_after(silence, settings)
+  if silence > settings.window and @pending_since < @reached_at { @clear_pending() }
+}
+
+// Blends the pending travel into the estimate. Weighing by time, and not by pulse, keeps short
+// intervals from pulling the average up.
+fn Run.measure(edit self, elapsed: Duration, settings: Settings) {
+  span = @memory + elapsed
+  @estimate = (@estimate * @memory.float_seconds() + @pending_distance) / span.float_seconds()
+  @memory = min(span, settings.smoothing)
+  @clear_pending()
+}
+
+fn Run.clear_pending(edit self) {
+  @pending_since = @reached_at
+  @pending_distance = 0.0
+}
+
+fn next_method(method: Method, counts_in_window: F64) -> Method {
+  threshold = match method {
+    :timing => start_counting_at
+    :counting => stop_counting_below
+  }
+
+  if counts_in_window >= threshold { :counting } else { :timing }
+}
+
+fn Run.has_stopped(self, now: Duration, settings: Settings) -> Bool {
+  now - @reached_at >= settings.stop_timeout
 }
 
 fn Run.speed_after(self, silence: Duration, settings: Settings) -> F64 {

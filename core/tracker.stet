@@ -2,7 +2,7 @@
 
 import ./pulse { Direction, Pulse }
 import ./settings { Settings }
-import ./speed { Speedometer }
+import ./speed { Method, Speedometer }
 
 // Why an input was refused. A refused input changes nothing.
 pub type Problem = time_went_backward | count_out_of_range | overflow
@@ -25,6 +25,8 @@ pub data Reading {
   direction: Direction?,
   // In counts a second, and negative when moving backward.
   speed: F64,
+  // How the speed is being measured, or none if the encoder has stopped.
+  method: Method?,
   // How many impossible transitions there have been.
   errors: Int,
 }
@@ -74,8 +76,14 @@ fn Tracker.move(edit self, pulse: Pulse) fails Problem {
 pub fn Tracker.reading(self, now: Duration, quiet_until: Duration) -> Reading {
   // A sample can slip in just after the caller has read the clock, so an earlier time isn't a
   // mistake. It gets the reading as of that sample.
-  speed = @speedometer.speed(max(now, @sampled_at), max(quiet_until, @sampled_at), @settings)
-  Reading { position: @position, direction: @direction, speed, errors: @errors }
+  time = max(now, @sampled_at)
+  Reading {
+    position: @position,
+    direction: @direction,
+    speed: @speedometer.speed(time, max(quiet_until, @sampled_at), @settings),
+    method: @speedometer.method(time, @settings),
+    errors: @errors,
+  }
 }
 
 // Whether the totals are those of `before`, after one sample with these counts.
