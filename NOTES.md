@@ -21,3 +21,5 @@
   shaft is still behind that mark a `window` after reaching it, the speed is zero.
 - An impossible transition isn't a pulse. The speed is that of the counted travel, so it reads low
   while counts are being lost.
+- A loss is only known up to whole turns, so the smallest that fits is reported, and exactly half a
+  turn is reported as positive. An index pulse that never comes isn't reported.

@@ -53,6 +53,14 @@ pub fn QuadratureEncoder.update(edit self, time: Duration, lines: Lines) -> igno
   counts
 }
 
+// Takes a once-per-turn pulse at the present position, and returns the counts that it shows to be
+// newly lost. The first one only sets the place at which the others are expected.
+pub fn QuadratureEncoder.index_pulse(edit self) -> ignorable Int fails Problem {
+  claim if succeeds { @tracker.has_counted(old @tracker, 0) } else { identical(self, old self) }
+
+  @tracker.index_pulse(offset: 0)
+}
+
 // Returns the position and the speed, taking it that the lines haven't changed since the last
 // update.
 pub fn QuadratureEncoder.reading(self, now: Duration) -> Reading {
@@ -94,6 +102,17 @@ pub fn CounterEncoder.update(edit self, time: Duration, count: Int) -> ignorable
   @tracker.update(time, counts, quiet_until: @tracker.sampled_at)
   @count = count
   counts
+}
+
+// Takes the count that the hardware latched at a once-per-turn pulse, which has to be less than
+// half the counter's range from the latest snapshot. Returns the counts that it shows to be newly
+// lost.
+pub fn CounterEncoder.index_pulse(edit self, count: Int) -> ignorable Int fails Problem {
+  claim if succeeds { @tracker.has_counted(old @tracker, 0) } else { identical(self, old self) }
+
+  check_count(count, @modulus)
+  offset = wrapping.counts_between(@count, count, @modulus) else fail :ambiguous_index
+  @tracker.index_pulse(offset)
 }
 
 // Returns the position and the speed. Nothing is known of the time since the last snapshot, so the

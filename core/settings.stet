@@ -3,6 +3,8 @@
 pub type Interval = Duration where it > 0s
 
 pub data Settings {
+  // With two signal lines, this is four times the number of pulses that one line gives in a turn.
+  counts_per_turn: Int where it >= 1,
   // The speed is zero once no pulse has arrived for this long, so one count in this time is the
   // slowest that can be measured.
   stop_timeout: Interval = 1s,
@@ -12,4 +14,7 @@ pub data Settings {
   // The time constant of the filter on the speed, or 0s for no filter. For a counter, make it
   // several times as long as the time between snapshots.
   smoothing: Duration where it >= 0s = 20ms,
+  // How many counts apart two index pulses can be with nothing lost. A wide index needs this, as
+  // it starts at a different place in each direction.
+  index_tolerance: Size = 0,
 }

@@ -1,17 +1,19 @@
 // Keeps what's known of the movement, once an input has been decoded into counts.
 
+import ./index { Index }
 import ./pulse { Direction, Pulse }
 import ./settings { Settings }
 import ./speed { Method, Speedometer }
 
 // Why an input was refused. A refused input changes nothing.
-pub type Problem = time_went_backward | count_out_of_range | overflow
+pub type Problem = time_went_backward | count_out_of_range | ambiguous_index | overflow
 
 Problem is Shown {
   fn text(self) -> Text {
     match self {
       :time_went_backward => "the sample is older than the one before it"
       :count_out_of_range => "the count is negative, or isn't below the counter's modulus"
+      :ambiguous_index => "the index is half the counter's range from the latest snapshot"
       :overflow => "the total no longer fits in an Int"
     }
   }
@@ -29,6 +31,10 @@ pub data Reading {
   method: Method?,
   // How many impossible transitions there have been.
   errors: Int,
+  // How far the index pulses show `position` to be off. Add this to it for the true position.
+  lost_counts: Int,
+  // How many index pulses came at the wrong place. Unlike lost counts, these can't cancel out.
+  index_mismatches: Int,
 }
 
 pub type Tracker {
@@ -38,6 +44,7 @@ pub type Tracker {
   direction: Direction? = none,
   errors: Int = 0,
   speedometer: Speedometer = Speedometer.new(),
+  index: Index = Index.new(),
 }
 
 pub fn Tracker.new(settings: Settings, time: Duration) -> Tracker {
@@ -73,6 +80,13 @@ fn Tracker.move(edit self, pulse: Pulse) fails Problem {
   @direction = pulse.direction()
 }
 
+// Takes an index pulse that came `offset` counts forward of the position, and returns the counts
+// that it shows to be newly lost.
+pub fn Tracker.index_pulse(edit self, offset: Int) -> Int fails Problem {
+  position = @position.checked_add(offset) else fail :overflow
+  @index.update(position, @settings) else fail :overflow
+}
+
 pub fn Tracker.reading(self, now: Duration, quiet_until: Duration) -> Reading {
   // A sample can slip in just after the caller has read the clock, so an earlier time isn't a
   // mistake. It gets the reading as of that sample.
@@ -83,6 +97,8 @@ pub fn Tracker.reading(self, now: Duration, quiet_until: Duration) -> Reading {
     speed: @speedometer.speed(time, max(quiet_until, @sampled_at), @settings),
     method: @speedometer.method(time, @settings),
     errors: @errors,
+    lost_counts: @index.lost_counts,
+    index_mismatches: @index.mismatches,
   }
 }
 

@@ -2,7 +2,7 @@ import random
 import tachometer { CounterEncoder, Method, Settings }
 import ./signals { Rig }
 
-const settings = Settings {}
+const settings = Settings { counts_per_turn: 4096 }
 
 // Moves a count at a time with each timestamp up to `jitter` late, and returns the speeds read.
 fn jittered_speeds(edit rig: Rig, counts: Size, interval: Duration, jitter: Duration) -> List<F64> {

@@ -1,7 +1,7 @@
 import tachometer { CounterEncoder, Lines, QuadratureEncoder, Settings }
 import ./signals { lines_at }
 
-const settings = Settings {}
+const settings = Settings { counts_per_turn: 4096 }
 
 test "a rising before b is forward" {
   var encoder = QuadratureEncoder.new(settings, 0s, Lines { a: false, b: false })

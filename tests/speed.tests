@@ -1,7 +1,7 @@
 import tachometer { CounterEncoder, Settings }
 import ./signals { Rig }
 
-const settings = Settings {}
+const settings = Settings { counts_per_turn: 4096 }
 
 test "slow pulses are timed, starting with the second" {
   way = each(1, -1)

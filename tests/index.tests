@@ -1,0 +1,78 @@
+import tachometer { CounterEncoder, Settings }
+import ./signals { Rig }
+
+const settings = Settings { counts_per_turn: 100 }
+
+test "an index at the same place finds nothing, whichever way the shaft turns" {
+  var rig = Rig.new(settings)
+  for counts in [37, 100, 300, -100, 0, -700] {
+    rig.turn(counts, 1ms)
+    expect rig.encoder.index_pulse() == 0
+  }
+
+  expect rig.reading().lost_counts == 0 and rig.reading().index_mismatches == 0
+}
+
+test "skipped counts are reported once, and the position is left as it was counted" {
+  // Skipping two counts is an impossible transition, but four leave no trace on the lines.
+  skipped = each(2, 4)
+  way = each(1, -1)
+  var rig = Rig.new(settings)
+  rig.encoder.index_pulse()
+  rig.jump(skipped * way, after: 1ms)
+  rig.turn((100 - skipped) * way, 1ms)
+  expect rig.encoder.index_pulse() == skipped * way
+
+  rig.turn(100 * way, 1ms)
+  expect rig.encoder.index_pulse() == 0
+
+  reading = rig.reading()
+  expect reading.position == (200 - skipped) * way
+  expect reading.position + reading.lost_counts == rig.shaft and reading.index_mismatches == 1
+}
+
+test "losses that cancel out still show as mismatches" {
+  var encoder = CounterEncoder.new(settings, 1024, 0s, 0)
+  for count in [0, 96, 200] { encoder.index_pulse(count) }
+  expect encoder.reading(0s).lost_counts == 0 and encoder.reading(0s).index_mismatches == 2
+}
+
+test "an index within the tolerance is accepted, but small losses add up until they show" {
+  var encoder = CounterEncoder.new(Settings { ..settings, index_tolerance: 2 }, 1024, 0s, 0)
+  for count in [10, 112, 209, 308] { expect encoder.index_pulse(count) == 0 }
+  expect encoder.index_pulse(407) == 3
+}
+
+test "a loss of half a turn is reported" {
+  var encoder = CounterEncoder.new(settings, 1024, 0s, 0)
+  encoder.index_pulse(0)
+  expect encoder.index_pulse(50) == 50
+}
+
+test "a latched count that can't be placed is refused" {
+  var encoder = CounterEncoder.new(settings, 256, 0s, 5)
+  expect encoder.index_pulse(256) fails :count_out_of_range
+  expect encoder.index_pulse(133) fails :ambiguous_index
+}
+
+// The shaft goes from the index to the index again, and on a little before the next snapshot.
+data Lap {
+  turns: Int where -3 <= it <= 3,
+  lost: Int where -49 <= it <= 49,
+  overshoot: Int where -20 <= it <= 20,
+}
+
+test "a wrapping counter's position and lost counts add up to the shaft's" (laps: List<Lap>) {
+  var encoder = CounterEncoder.new(settings, 1024, 0s, 0), index_at = 0, lost = 0
+  encoder.index_pulse(0)
+  for lap in laps {
+    index_at += lap.turns * 100
+    lost += lap.lost
+    shaft = index_at + lap.overshoot
+    encoder.update(1ms, (shaft - lost).floor_mod(1024))
+    expect encoder.index_pulse((index_at - lost).floor_mod(1024)) == lap.lost
+
+    reading = encoder.reading(1ms)
+    expect reading.position + reading.lost_counts == shaft
+  }
+}
