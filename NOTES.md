@@ -23,3 +23,6 @@
   while counts are being lost.
 - A loss is only known up to whole turns, so the smallest that fits is reported, and exactly half a
   turn is reported as positive. An index pulse that never comes isn't reported.
+- Spacing is learned from two turns in a row whose gaps' times differ by at most 5% of a turn in
+  all, with no gap taking over 1.5 times as long in one as in the other. It's an average over about
+  the last eight such turns.

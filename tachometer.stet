@@ -67,6 +67,10 @@ pub fn QuadratureEncoder.reading(self, now: Duration) -> Reading {
   @tracker.reading(now, quiet_until: now)
 }
 
+// Returns the learned width of each gap between marks, in counts, or none until it's been learned.
+// Item n is for the positions that are n more than a whole number of turns.
+pub fn QuadratureEncoder.spacing(self) -> List<F64>? { @tracker.spacing.widths() }
+
 // Follows an encoder by snapshots of a counter that runs from 0 to `modulus - 1` and wraps around.
 // Take them often enough that it moves by less than half of that range from one to the next.
 pub type CounterEncoder { modulus: Modulus, count: Int, tracker: Tracker }
@@ -120,6 +124,10 @@ pub fn CounterEncoder.index_pulse(edit self, count: Int) -> ignorable Int fails 
 pub fn CounterEncoder.reading(self, now: Duration) -> Reading {
   @tracker.reading(now, quiet_until: @tracker.sampled_at)
 }
+
+// Returns the learned width of each gap between marks, in counts, or none until it's been learned.
+// Item n is for the positions that are n more than a whole number of turns.
+pub fn CounterEncoder.spacing(self) -> List<F64>? { @tracker.spacing.widths() }
 
 // A count outside the range means that the modulus is wrong, and then so would every wrap be.
 fn check_count(count: Int, modulus: Modulus) fails Problem {

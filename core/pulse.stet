@@ -2,6 +2,15 @@
 
 pub type Direction = forward | backward
 
+// Neither negative nor NaN.
+pub type Magnitude = F64 where it >= 0.0
+
+// Where a pulse's last mark is, compared with the mark that was last crossed before it.
+pub type Travel = same_mark | new_mark(Stride)
+
+// The distance between those marks, and from there to the next one, in evenly spaced counts.
+pub data Stride { distance: Magnitude, next_gap: Magnitude }
+
 // A sample in which the position changed. A counter's may hold many counts.
 pub data Pulse {
   time: Duration,

@@ -17,4 +17,10 @@ pub data Settings {
   // How many counts apart two index pulses can be with nothing lost. A wide index needs this, as
   // it starts at a different place in each direction.
   index_tolerance: Size = 0,
+  // Turn this off if the speed really does vary in the same way in every turn, as a crank's does.
+  // That can't be told from uneven spacing, and would be taken out of the speed.
+  learns_spacing: Bool = true,
+  // How far off a timestamp can be. If you poll the two lines, give the time between polls. Spacing
+  // is only learned from pulses that are at least 20 times this far apart.
+  resolution: Interval = 1us,
 }

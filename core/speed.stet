@@ -3,11 +3,8 @@
 // The estimate only changes when a pulse arrives. Silence can only put a limit on it, and that
 // limit falls as the silence grows, which is why the speed can't rise between pulses.
 
-import ./pulse { Direction, Pulse }
+import ./pulse { Direction, Magnitude, Pulse, Stride, Travel }
 import ./settings { Settings }
-
-// Neither negative nor NaN.
-pub type Magnitude = F64 where it >= 0.0
 
 // Timing measures the speed at every pulse. Counting adds pulses up for a window, which it starts
 // and ends on a pulse, so that no fraction of a count is left over.
@@ -30,6 +27,8 @@ type Run {
   // When that mark was last crossed, which is later if the shaft has rocked over it since.
   crossed_at: Duration,
   is_behind_mark: Bool = false,
+  // The distance from that mark to the next.
+  next_gap: Magnitude = 1.0,
   // The travel that hasn't been measured yet, and when it began.
   pending_since: Duration,
   pending_distance: Magnitude = 0.0,
@@ -44,18 +43,16 @@ pub type Speedometer { run: Run? = none }
 
 pub fn Speedometer.new() -> Speedometer { Speedometer {} }
 
-// Takes a pulse, and the distance from the mark that was last crossed before it to the one that it
-// crossed last.
-pub fn Speedometer.update(edit self, pulse: Pulse, distance: Magnitude, settings: Settings) {
+pub fn Speedometer.update(edit self, pulse: Pulse, travel: Travel, settings: Settings) {
   if edit @run is some(run) and pulse.time - run.crossed_at < settings.stop_timeout {
-    run.follow(pulse, distance, settings)
-  } else if pulse.is_single() {
+    run.follow(pulse, travel, settings)
+  } else if travel is :new_mark(stride) and not pulse.is_single() {
+    var started = Run.new(pulse.direction(), pulse.quiet_until)
+    started.advance(pulse, stride, settings)
+    @run = started
+  } else {
     // One count after a stop gives nothing to measure.
     @run = Run.new(pulse.direction(), pulse.time)
-  } else {
-    var started = Run.new(pulse.direction(), pulse.quiet_until)
-    started.advance(pulse, distance, settings)
-    @run = started
   }
 }
 
@@ -80,9 +77,9 @@ fn Run.new(heading: Direction, time: Duration) -> Run {
   Run { heading, reached_at: time, crossed_at: time, pending_since: time }
 }
 
-fn Run.follow(edit self, pulse: Pulse, distance: Magnitude, settings: Settings) {
+fn Run.follow(edit self, pulse: Pulse, travel: Travel, settings: Settings) {
   // Bounce and vibration cross one mark over and over. Timing that would give a huge speed.
-  if distance == 0.0 {
+  :new_mark(stride) = travel else {
     @crossed_at = pulse.time
     @is_behind_mark = pulse.direction() != @heading
     return
@@ -92,15 +89,16 @@ fn Run.follow(edit self, pulse: Pulse, distance: Magnitude, settings: Settings) 
     self = Run.new(pulse.direction(), @crossed_at)
   }
 
-  @advance(pulse, distance, settings)
+  @advance(pulse, stride, settings)
 }
 
-fn Run.advance(edit self, pulse: Pulse, distance: Magnitude, settings: Settings) {
+fn Run.advance(edit self, pulse: Pulse, stride: Stride, settings: Settings) {
   @catch_up(pulse.quiet_until - @reached_at, settings)
   @reached_at = pulse.time
   @crossed_at = pulse.time
   @is_behind_mark = false
-  @pending_distance += distance
+  @next_gap = stride.next_gap
+  @pending_distance += stride.distance
 
   elapsed = pulse.time - @pending_since
   is_due = match @method {
@@ -154,5 +152,5 @@ fn Run.has_stopped(self, now: Duration, settings: Settings) -> Bool {
 fn Run.speed_after(self, silence: Duration, settings: Settings) -> F64 {
   if silence <= settings.window { return @estimate }
   if @is_behind_mark { return 0.0 }
-  min(@estimate, overdue_gaps / silence.float_seconds())
+  min(@estimate, overdue_gaps * @next_gap / silence.float_seconds())
 }

@@ -3,6 +3,7 @@
 import ./index { Index }
 import ./pulse { Direction, Pulse }
 import ./settings { Settings }
+import ./spacing { Spacing }
 import ./speed { Method, Speedometer }
 
 // Why an input was refused. A refused input changes nothing.
@@ -44,6 +45,7 @@ pub type Tracker {
   direction: Direction? = none,
   errors: Int = 0,
   speedometer: Speedometer = Speedometer.new(),
+  pub readonly spacing: Spacing = Spacing.new(),
   index: Index = Index.new(),
 }
 
@@ -60,7 +62,10 @@ pub fn Tracker.update(edit self, time: Duration, counts: Int?, quiet_until: Dura
   if time < @sampled_at { fail :time_went_backward }
 
   match counts {
-    none => @errors = @errors.checked_add(1) else fail :overflow
+    none => {
+      @errors = @errors.checked_add(1) else fail :overflow
+      @forget_spacing()
+    }
     some(0) => {}
     some(moved) => @move(Pulse { time, quiet_until, counts: moved })
   }
@@ -73,8 +78,9 @@ fn Tracker.move(edit self, pulse: Pulse) fails Problem {
 
   // The first count after turning round only crosses the same mark again.
   has_turned = @direction is some(direction) and direction != pulse.direction()
-  distance = F64(pulse.counts).abs() - F64(Int(has_turned))
-  @speedometer.update(pulse, distance, @settings)
+  marks = if has_turned { pulse.counts - pulse.counts.sign() } else { pulse.counts }
+  travel = @spacing.update(pulse, position, marks, @settings)
+  @speedometer.update(pulse, travel, @settings)
 
   @position = position
   @direction = pulse.direction()
@@ -84,8 +90,14 @@ fn Tracker.move(edit self, pulse: Pulse) fails Problem {
 // that it shows to be newly lost.
 pub fn Tracker.index_pulse(edit self, offset: Int) -> Int fails Problem {
   position = @position.checked_add(offset) else fail :overflow
-  @index.update(position, @settings) else fail :overflow
+  lost = @index.update(position, @settings) else fail :overflow
+  if lost != 0 { @forget_spacing() }
+  lost
 }
+
+// Once counts are lost, what was learned would be applied to the wrong marks, and add to the
+// ripple.
+fn Tracker.forget_spacing(edit self) { @spacing = Spacing.new() }
 
 pub fn Tracker.reading(self, now: Duration, quiet_until: Duration) -> Reading {
   // A sample can slip in just after the caller has read the clock, so an earlier time isn't a

@@ -1,0 +1,140 @@
+import random
+import tachometer { CounterEncoder, Settings }
+import ./signals { Rig }
+
+const settings = Settings { counts_per_turn: 8, smoothing: 0s }
+const uneven = [1.3, 0.7, 1.0, 0.4, 2.5, 0.6, 0.9, 0.6]
+
+// Moves over gaps of these widths, taking `pace` for each evenly spaced count.
+fn spin(edit rig: Rig, widths: [F64], counts: Int, pace: Duration) {
+  for _ in 0..counts.abs() {
+    rig.jump(counts.sign(), after: scaled(pace, widths[rig.shaft.floor_mod(widths.size)]))
+  }
+}
+
+fn scaled(time: Duration, factor: F64) -> Duration {
+  ((F64(time.micros()) * factor).round().to_int() else panic("a test's times are short")) * 1us
+}
+
+fn is_spaced_as(spacing: List<F64>?, widths: [F64], tolerance: F64 = 1e-9) -> Bool {
+  learned = spacing else return false
+  learned.size == widths.size
+    and widths.size.all_below(gap => learned[gap].is_near(widths[gap], tolerance))
+}
+
+test "two steady turns teach the spacing, in either direction and from any mark" {
+  way = each(1, -1)
+  var rig = Rig.new(settings)
+  rig.turn(each(0..8), 2s)
+  rig.turn(2 * way, 2s)  // After turning round, it takes two counts to reach a new mark.
+  spin(edit rig, uneven, 15 * way, 10ms)
+  expect rig.encoder.spacing() is none
+
+  for _ in 0..20 {
+    spin(edit rig, uneven, way, 10ms)
+    expect is_spaced_as(rig.encoder.spacing(), uneven)
+    expect rig.reading().position == rig.shaft
+  }
+}
+
+test "what's learned takes the ripple out at another pace, in both directions" {
+  way = each(1, -1)
+  var rig = Rig.new(settings)
+  spin(edit rig, uneven, 20, 10ms)
+  spin(edit rig, uneven, 2 * way, 50ms)
+  for _ in 0..40 {
+    // It doesn't dip just before the end of a wide gap, either.
+    next_pulse = scaled(50ms, uneven[rig.shaft.floor_mod(8)])
+    expect rig.reading().speed.is_near(F64(20 * way), 1e-6)
+    expect rig.reading(after: next_pulse).speed.is_near(F64(20 * way), 1e-6)
+    spin(edit rig, uneven, way, 50ms)
+  }
+}
+
+test "spacing is learned while fast pulses are counted" {
+  var rig = Rig.new(settings)
+  spin(edit rig, uneven, 500, 100us)
+  expect rig.reading().method == :counting and is_spaced_as(rig.encoder.spacing(), uneven)
+}
+
+test "spacing is learned through contact bounce" {
+  var rig = Rig.new(settings)
+  for _ in 0..17 {
+    rig.jump(1, after: scaled(50ms, uneven[rig.shaft % 8]) - 2ms)
+    rig.jump(-1, after: 1ms)
+    rig.jump(1, after: 1ms)
+  }
+
+  expect is_spaced_as(rig.encoder.spacing(), uneven)
+}
+
+test "coasting down by 4% a turn isn't taken for spacing" {
+  var rig = Rig.new(settings)
+  for count in 0..80 { rig.turn(1, scaled(10ms, 1.005.powi(count))) }
+  expect is_spaced_as(rig.encoder.spacing(), [1.0; 8], tolerance: 0.001)
+}
+
+test "nothing is learned from an unsteady hand" {
+  var rig = Rig.new(settings), rng = random.new(1)
+  for _ in 0..800 { rig.turn(1, 10ms + rng.below(20_000) * 1us) }
+  expect rig.encoder.spacing() is none
+}
+
+test "one hesitation in a long turn isn't taken for a wide gap" {
+  var rig = Rig.new(Settings { counts_per_turn: 400 })
+  rig.turn(600, 1ms)
+  rig.turn(1, 5ms)
+  rig.turn(1200, 1ms)
+  expect is_spaced_as(rig.encoder.spacing(), [1.0; 400])
+}
+
+test "an error or a misplaced index starts the learning again" {
+  var rig = Rig.new(settings)
+  rig.encoder.index_pulse()
+  spin(edit rig, uneven, 24, 10ms)
+  rig.encoder.index_pulse()
+  expect rig.encoder.spacing() is not none
+
+  skipped = each(2, 4)
+  rig.jump(skipped, after: 10ms)
+  spin(edit rig, uneven, 8 - skipped, 10ms)
+  if skipped == 4 { rig.encoder.index_pulse() }
+  expect rig.encoder.spacing() is none
+
+  spin(edit rig, uneven, 17, 10ms)
+  expect is_spaced_as(rig.encoder.spacing(), uneven[skipped..] + uneven[..skipped])
+}
+
+test "the spacing recovers from a loss that nothing reported" {
+  var rig = Rig.new(settings)
+  spin(edit rig, uneven, 8000, 10ms)
+  rig.jump(4, after: 34ms)
+  spin(edit rig, uneven, 400, 10ms)
+  expect is_spaced_as(rig.encoder.spacing(), uneven[4..] + uneven[..4], tolerance: 0.01)
+}
+
+test "nothing is learned if that's turned off, or the timestamps are too coarse" {
+  var rig = Rig.new(
+    each(Settings { ..settings, learns_spacing: false }, Settings { ..settings, resolution: 1ms })
+  )
+  spin(edit rig, uneven, 80, 10ms)
+  expect rig.encoder.spacing() is none
+}
+
+test "a counter that's read often enough teaches the spacing" {
+  var encoder = CounterEncoder.new(settings, 10, 0s, 0), now = 0s
+  for shaft in 0..17 {
+    now += scaled(100ms, uneven[shaft % 8])
+    encoder.update(now - 1ms, shaft % 10)
+    encoder.update(now, (shaft + 1) % 10)
+  }
+
+  expect is_spaced_as(encoder.spacing(), uneven)
+}
+
+test "snapshots in step with the shaft aren't taken for spacing" {
+  // The counts seem to take 3ms and 2ms by turns, and the same ones do so in every turn.
+  var encoder = CounterEncoder.new(settings, 65_536, 0s, 0)
+  for tick in 1..1000 { encoder.update(tick * 1ms, tick * 2 / 5) }
+  expect encoder.spacing() is none
+}
