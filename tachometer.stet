@@ -22,7 +22,7 @@ pub type Reading = tracker.Reading
 pub type Settings = options.Settings
 
 // Follows an encoder by its two signal lines. Every change of a line is one count.
-pub type QuadratureEncoder { lines: Lines, tracker: Tracker }
+pub type QuadratureEncoder { internal readonly lines: Lines, internal readonly tracker: Tracker }
 
 // Starts at position 0, with the lines as they are at the given time.
 pub fn QuadratureEncoder.new(
@@ -37,6 +37,7 @@ pub fn QuadratureEncoder.new(
 // which is 1, -1 or 0, or none if both lines changed at once, which is counted as an error.
 pub fn QuadratureEncoder.update(edit self, time: Duration, lines: Lines) -> ignorable Int?
     fails Problem {
+  claim succeeds == (old @tracker).accepts(time, quadrature.counts_between(old @lines, lines))
   claim if succeeds {
     result == quadrature.counts_between(old @lines, lines) and @lines == lines
   }
@@ -73,8 +74,11 @@ pub fn QuadratureEncoder.spacing(self) -> List<F64>? { @tracker.spacing.widths()
 
 // Follows an encoder by snapshots of a counter that runs from 0 to `modulus - 1` and wraps around.
 // Take them often enough that it moves by less than half of that range from one to the next.
-pub type CounterEncoder { modulus: Modulus, count: Int, tracker: Tracker }
-  where 0 <= count < modulus
+pub type CounterEncoder {
+  internal readonly modulus: Modulus,
+  internal readonly count: Int,
+  internal readonly tracker: Tracker,
+} where 0 <= count < modulus
 
 // Starts at position 0, with the counter as it is at the given time.
 pub fn CounterEncoder.new(
@@ -91,6 +95,9 @@ pub fn CounterEncoder.new(
 // range, which is counted as an error.
 pub fn CounterEncoder.update(edit self, time: Duration, count: Int) -> ignorable Int?
     fails Problem {
+  claim succeeds
+    == (0 <= count < @modulus
+      and (old @tracker).accepts(time, wrapping.counts_between(old @count, count, @modulus)))
   claim if succeeds {
     @count == count and result == wrapping.counts_between(old @count, count, @modulus)
   }

@@ -57,6 +57,7 @@ pub fn Tracker.new(settings: Settings, time: Duration) -> Tracker {
 // position is known to have held up to `quiet_until`.
 pub fn Tracker.update(edit self, time: Duration, counts: Int?, quiet_until: Duration)
     fails Problem {
+  claim succeeds == (old self).accepts(time, counts)
   claim if succeeds { @has_counted(old self, counts) } else { identical(self, old self) }
 
   if time < @sampled_at { fail :time_went_backward }
@@ -112,6 +113,13 @@ pub fn Tracker.reading(self, now: Duration, quiet_until: Duration) -> Reading {
     lost_counts: @index.lost_counts,
     index_mismatches: @index.mismatches,
   }
+}
+
+// Whether a sample is in order, and the totals have room for it.
+pub spec fn Tracker.accepts(self, time: Duration, counts: Int?) -> Bool {
+  time >= @sampled_at
+    and Int.min_value() <= @position + (counts else 0) <= Int.max_value()
+    and @errors + Int(counts is none) <= Int.max_value()
 }
 
 // Whether the totals are those of `before`, after one sample with these counts.

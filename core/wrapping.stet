@@ -18,3 +18,10 @@ pub fn counts_between(from: Int, to: Int, modulus: Modulus) -> Int? {
   backward = modulus - forward
   if forward < backward { forward } else if backward < forward { -backward } else { none }
 }
+
+pub proof fn finds_short_moves(from: Int, to: Int, modulus: Modulus) {
+  require -modulus < 2 * (to - from) < modulus
+
+  claim counts_between(from.floor_mod(modulus), to.floor_mod(modulus), modulus) is some(counts)
+    and counts == to - from
+}
