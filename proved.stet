@@ -1,6 +1,8 @@
 // The package's rules over whole histories of calls, in terms of what a user reads. This file is
 // only here for its proofs, and users can't import it.
 
+import ./core/speed { has_faded }
+import ./core/tracker { Tracker }
 import ./core/wrapping
 import ./tachometer { CounterEncoder, Lines, Modulus, QuadratureEncoder, Reading, Settings }
 
@@ -71,4 +73,96 @@ pub fn follow_counter(
   }
 
   encoder.reading(now)
+}
+
+// Anything that a user can pass in, valid or not.
+pub type LinesInput = sample(Duration, Lines) | index
+pub type CounterInput = sample(Duration, Int) | index(Int)
+
+// Starting from any state, passes in the inputs. Unless one of them is a pulse, the speed is then
+// no higher than it was, and is zero if the stopping timeout has gone by.
+pub fn wait_on_lines(
+  edit encoder: QuadratureEncoder,
+  inputs: [LinesInput],
+  now: Duration,
+  later: Duration,
+) -> Reading? {
+  proved require now <= later
+
+  claim if result is some(reading) {
+    has_faded((old encoder).reading(now).speed, to: reading.speed)
+  }
+
+  claim if result is some(reading) and is_timed_out(old encoder.tracker, later) {
+    reading.speed == 0.0
+  }
+
+  for input in inputs {
+    invariant has_only_waited(old encoder.tracker, encoder.tracker)
+
+    match input {
+      :sample(time, lines) => if is_pulse(encoder.update(time, lines) catch _ { continue }) {
+        return none
+      }
+      :index => _ = encoder.index_pulse() catch _ { continue }
+    }
+  }
+
+  spec from = max(now, old encoder.tracker.sampled_at)
+  spec to = max(later, encoder.tracker.sampled_at)
+  proof speed.never_rises(encoder.tracker.speedometer, from, from, to, to, encoder.tracker.settings)
+  encoder.reading(later)
+}
+
+// The same holds for a counter.
+pub fn wait_on_counter(
+  edit encoder: CounterEncoder,
+  inputs: [CounterInput],
+  now: Duration,
+  later: Duration,
+) -> Reading? {
+  proved require now <= later
+
+  claim if result is some(reading) {
+    has_faded((old encoder).reading(now).speed, to: reading.speed)
+  }
+
+  claim if result is some(reading) and is_timed_out(old encoder.tracker, later) {
+    reading.speed == 0.0
+  }
+
+  for input in inputs {
+    invariant has_only_waited(old encoder.tracker, encoder.tracker)
+
+    match input {
+      :sample(time, count) => if is_pulse(encoder.update(time, count) catch _ { continue }) {
+        return none
+      }
+      :index(count) => _ = encoder.index_pulse(count) catch _ { continue }
+    }
+  }
+
+  spec from = old encoder.tracker.sampled_at
+  spec to = encoder.tracker.sampled_at
+  proof speed.never_rises(
+    encoder.tracker.speedometer,
+    max(now, from),
+    from,
+    max(later, to),
+    to,
+    encoder.tracker.settings,
+  )
+  encoder.reading(later)
+}
+
+fn is_pulse(counts: Int?) -> Bool { counts is some(moved) and moved != 0 }
+
+spec fn is_timed_out(tracker: Tracker, now: Duration) -> Bool {
+  now - tracker.sampled_at >= tracker.settings.stop_timeout
+}
+
+spec fn has_only_waited(before: Tracker, after: Tracker) -> Bool {
+  identical(after.speedometer, before.speedometer)
+    and after.settings == before.settings
+    and after.sampled_at >= before.sampled_at
 }

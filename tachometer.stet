@@ -43,7 +43,7 @@ pub fn QuadratureEncoder.update(edit self, time: Duration, lines: Lines) -> igno
   }
 
   claim if succeeds {
-    @tracker.has_counted(old @tracker, result)
+    @tracker.has_counted(old @tracker, result) and @tracker.sampled_at == time
   } else {
     identical(self, old self)
   }
@@ -103,7 +103,7 @@ pub fn CounterEncoder.update(edit self, time: Duration, count: Int) -> ignorable
   }
 
   claim if succeeds {
-    @tracker.has_counted(old @tracker, result)
+    @tracker.has_counted(old @tracker, result) and @tracker.sampled_at == time
   } else {
     identical(self, old self)
   }

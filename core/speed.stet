@@ -152,5 +152,55 @@ fn Run.has_stopped(self, now: Duration, settings: Settings) -> Bool {
 fn Run.speed_after(self, silence: Duration, settings: Settings) -> F64 {
   if silence <= settings.window { return @estimate }
   if @is_behind_mark { return 0.0 }
-  min(@estimate, overdue_gaps * @next_gap / silence.float_seconds())
+  min(@estimate, speed_limit(@next_gap, silence))
+}
+
+fn speed_limit(gap: Magnitude, silence: Duration) -> F64 {
+  overdue_gaps * gap / silence.float_seconds()
+}
+
+// Whether no new mark has been reached after this time.
+pub spec fn Speedometer.is_quiet_since(self, time: Duration) -> Bool {
+  if @run is some(run) { run.reached_at <= time } else { true }
+}
+
+pub proof fn never_rises(
+  meter: Speedometer,
+  now: Duration,
+  quiet_until: Duration,
+  later: Duration,
+  later_quiet_until: Duration,
+  settings: Settings,
+) {
+  require now <= later, quiet_until <= later_quiet_until
+
+  claim has_faded(
+    meter.speed(now, quiet_until, settings),
+    to: meter.speed(later, later_quiet_until, settings),
+  )
+
+  if meter.run is some(run) {
+    silence_slows(run, quiet_until - run.reached_at, later_quiet_until - run.reached_at, settings)
+  }
+}
+
+// Whether a speed has stayed the same or moved toward zero, without changing its sign.
+pub spec fn has_faded(from: F64, to: F64) -> Bool { 0.0 <= to <= from or from <= to <= 0.0 }
+
+proof fn silence_slows(run: Run, short: Duration, long: Duration, settings: Settings) {
+  require short <= long
+
+  claim 0.0 <= run.speed_after(long, settings) <= run.speed_after(short, settings)
+
+  if long > 0s { limit_falls(run.next_gap, long, long) }
+  if short > 0s { limit_falls(run.next_gap, short, long) }
+}
+
+proof fn limit_falls(gap: Magnitude, short: Duration, long: Duration) {
+  require 0s < short <= long
+
+  claim 0.0 <= speed_limit(gap, long) <= speed_limit(gap, short)
+
+  prove 1e-7 <= short.float_seconds() <= long.float_seconds() <= 1e13
+  prove overdue_gaps * gap >= 0.0
 }

@@ -44,10 +44,11 @@ pub type Tracker {
   position: Int = 0,
   direction: Direction? = none,
   errors: Int = 0,
-  speedometer: Speedometer = Speedometer.new(),
+  pub readonly speedometer: Speedometer = Speedometer.new(),
   pub readonly spacing: Spacing = Spacing.new(),
   index: Index = Index.new(),
 }
+  claim @speedometer.is_quiet_since(@sampled_at)
 
 pub fn Tracker.new(settings: Settings, time: Duration) -> Tracker {
   Tracker { settings, sampled_at: time }
@@ -61,29 +62,28 @@ pub fn Tracker.update(edit self, time: Duration, counts: Int?, quiet_until: Dura
   claim if succeeds { @has_counted(old self, counts) } else { identical(self, old self) }
 
   if time < @sampled_at { fail :time_went_backward }
-
-  match counts {
-    none => {
-      @errors = @errors.checked_add(1) else fail :overflow
-      @forget_spacing()
-    }
-    some(0) => {}
-    some(moved) => @move(Pulse { time, quiet_until, counts: moved })
-  }
+  position = @position.checked_add(counts else 0) else fail :overflow
+  errors = @errors.checked_add(Int(counts is none)) else fail :overflow
 
   @sampled_at = time
+  @position = position
+  @errors = errors
+  match counts {
+    none => @forget_spacing()
+    some(0) => {}
+    some(moved) => @measure_move(moved, quiet_until)
+  }
 }
 
-fn Tracker.move(edit self, pulse: Pulse) fails Problem {
-  position = @position.checked_add(pulse.counts) else fail :overflow
+// Measures the counts by which the latest sample moved.
+fn Tracker.measure_move(edit self, counts: Int, quiet_until: Duration) {
+  pulse = Pulse { time: @sampled_at, quiet_until, counts }
 
   // The first count after turning round only crosses the same mark again.
   has_turned = @direction is some(direction) and direction != pulse.direction()
-  marks = if has_turned { pulse.counts - pulse.counts.sign() } else { pulse.counts }
-  travel = @spacing.update(pulse, position, marks, @settings)
+  marks = if has_turned { counts - counts.sign() } else { counts }
+  travel = @spacing.update(pulse, @position, marks, @settings)
   @speedometer.update(pulse, travel, @settings)
-
-  @position = position
   @direction = pulse.direction()
 }
 
