@@ -1,6 +1,7 @@
 // The package's rules over whole histories of calls, in terms of what a user reads. This file is
 // only here for its proofs, and users can't import it.
 
+import ./core/index { Index }
 import ./core/speed { has_faded }
 import ./core/tracker { Tracker }
 import ./core/wrapping
@@ -165,4 +166,32 @@ spec fn has_only_waited(before: Tracker, after: Tracker) -> Bool {
   identical(after.speedometer, before.speedometer)
     and after.settings == before.settings
     and after.sampled_at >= before.sampled_at
+}
+
+// Between two index pulses the shaft makes whole turns, of which the encoder counts all but `lost`.
+// The second pulse reports exactly that, unless it's within the tolerance. With nothing lost, it
+// reports nothing.
+pub fn index_twice(
+  edit index_check: Index,
+  first: Int,
+  second: Int,
+  turns: Int,
+  lost: Int,
+  settings: Settings,
+) -> Int? {
+  proved require -settings.counts_per_turn < 2 * lost < settings.counts_per_turn
+  proved require second == first + turns * settings.counts_per_turn - lost
+  proved require if index_check.expected is some(place) {
+    settings.index_tolerance == 0 and place < settings.counts_per_turn
+  }
+
+  claim if result is some(found) {
+    found == if lost.abs() > settings.index_tolerance { lost } else { 0 }
+  }
+
+  claim if old index_check == Index.new() { result is not none }
+
+  _ = try index_check.update(first, settings)
+  proof index.finds_shortfall(first, second, turns, lost, settings.counts_per_turn)
+  index_check.update(second, settings)
 }

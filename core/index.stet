@@ -2,9 +2,12 @@
 
 import ./settings { Settings }
 
+// A position, less its whole turns.
+pub type Place = Int where it >= 0
+
 pub type Index {
   // The place in the turn at which the next pulse should come, or none before the first.
-  pub readonly expected: Size? = none,
+  pub readonly expected: Place? = none,
   pub readonly lost_counts: Int = 0,
   pub readonly mismatches: Int = 0,
 }
@@ -34,7 +37,27 @@ pub fn Index.update(edit self, position: Int, settings: Settings) -> Int? {
 
 // The smallest number of counts that takes one place in the turn to another. Half a turn is given
 // as positive, since it's a loss either way and has to be reported.
-fn shortfall(place: Size, expected: Size, counts_per_turn: Int) -> Int {
-  forward = (expected - place).floor_mod(counts_per_turn)
+fn shortfall(place: Place, expected: Place, counts_per_turn: Int) -> Int {
+  require counts_per_turn > 0
+
+  forward = if expected >= place { expected - place } else { expected - place + counts_per_turn }
   if forward <= counts_per_turn / 2 { forward } else { forward - counts_per_turn }
+}
+
+pub proof fn finds_shortfall(first: Int, second: Int, turns: Int, lost: Int, counts_per_turn: Int) {
+  require -counts_per_turn < 2 * lost < counts_per_turn
+  require second == first + turns * counts_per_turn - lost
+
+  claim shortfall(
+    second.floor_mod(counts_per_turn),
+    first.floor_mod(counts_per_turn),
+    counts_per_turn,
+  ) == lost
+
+  prove second.floor_mod(counts_per_turn) == (first - lost).floor_mod(counts_per_turn)
+
+  difference = first.floor_mod(counts_per_turn) - (first - lost).floor_mod(counts_per_turn)
+  prove difference == lost
+    or difference == lost - counts_per_turn
+    or difference == lost + counts_per_turn
 }

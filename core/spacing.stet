@@ -20,7 +20,7 @@ const max_gap_ratio = 1.5
 const averaged_turns = 8
 
 // The first crossing of a mark, and how far off its timestamp may be.
-data Crossing { mark: Size, direction: Direction, time: Duration, doubt: Duration }
+data Crossing { mark: Int, direction: Direction, time: Duration, doubt: Duration }
 
 pub type Spacing {
   // How many counts forward of its even place each mark is. Only the differences matter, so the

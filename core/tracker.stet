@@ -46,7 +46,7 @@ pub type Tracker {
   errors: Int = 0,
   pub readonly speedometer: Speedometer = Speedometer.new(),
   pub readonly spacing: Spacing = Spacing.new(),
-  index: Index = Index.new(),
+  pub readonly index: Index = Index.new(),
 }
   claim @speedometer.is_quiet_since(@sampled_at)
 

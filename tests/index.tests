@@ -76,3 +76,11 @@ test "a wrapping counter's position and lost counts add up to the shaft's" (laps
     expect reading.position + reading.lost_counts == shaft
   }
 }
+
+test "a turn can have as many counts as an Int holds" {
+  var rig = Rig.new(Settings { counts_per_turn: Int.max_value() })
+  rig.turn(-2, 1ms)
+  rig.encoder.index_pulse()
+  rig.turn(2, 1ms)
+  expect rig.encoder.index_pulse() == -2
+}
