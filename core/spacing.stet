@@ -74,7 +74,8 @@ pub fn Spacing.widths(self) -> List<F64>? {
   List.filled_by(@shifts.size, gap => @width(gap))
 }
 
-fn Spacing.width(self, gap: Int) -> F64 { 1.0 + @shift(gap + 1) - @shift(gap) }
+// Rounding can put two marks that all but coincide in the wrong order, hence the `abs`.
+fn Spacing.width(self, gap: Int) -> F64 { (1.0 + @shift(gap + 1) - @shift(gap)).abs() }
 
 fn Spacing.shift(self, mark: Int) -> F64 {
   if @shifts.is_empty() { 0.0 } else { @shifts[mark.floor_mod(@shifts.size)] }

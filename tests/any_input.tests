@@ -1,0 +1,78 @@
+// Tries settings and signals that no real encoder would give. None may cause a panic or a speed
+// that isn't a number.
+import tachometer { CounterEncoder, Modulus, Settings }
+import ./signals { Rig }
+
+// Generated Durations are mostly huge, so this spreads times over every scale, from 0 to 12 days.
+data Wait { bits: Int where 0 <= it <= 40 }
+
+fn Wait.time(self) -> Duration { ((1 << @bits) - 1) * 1us }
+
+data Move { counts: Int where -2 <= it <= 2, after: Wait }
+
+test "any signal on the lines gives a finite speed that fades to zero" (
+  settings: Settings,
+  moves: List<Move>,
+  silence: Wait,
+) {
+  var rig = Rig.new(settings)
+  for move in moves {
+    rig.jump(move.counts, move.after.time())
+    speed = rig.reading().speed
+    expect speed.is_finite()
+    expect rig.reading(after: silence.time()).speed.abs() <= speed.abs()
+    if silence.time() >= settings.stop_timeout {
+      expect rig.reading(after: silence.time()).speed == 0.0
+    }
+  }
+}
+
+test "any snapshots give a finite speed, or are refused" (
+  settings: Settings,
+  modulus: Modulus,
+  start: Duration,
+  snapshots: List<(Duration, Int)>,
+) {
+  var encoder = CounterEncoder.new(settings, modulus, start, 0)
+  for (time, count) in snapshots.sorted() {
+    before = encoder.reading(time)
+    _ = encoder.update(time, count.floor_mod(modulus)) catch problem {
+      expect problem == if time < start { :time_went_backward } else { :overflow }
+      expect encoder.reading(time) == before
+      continue
+    }
+
+    expect encoder.reading(time).speed.is_finite()
+  }
+}
+
+test "any spacing is learned as gaps that add up to a turn" (
+  first: Wait,
+  rest: List<Wait>,
+  is_forward: Bool,
+) {
+  times = ([first] + rest).map(wait => wait.time() + 20us)
+  var rig = Rig.new(Settings { counts_per_turn: times.size, stop_timeout: 1000h })
+  for _ in 0..3 {
+    for time in times {
+      rig.jump(if is_forward { 1 } else { -1 }, after: time)
+    }
+  }
+
+  expect rig.encoder.spacing() is some(widths)
+    and widths.all(width => width > 0.0)
+    and widths.sum().is_near(F64(times.size), 1e-9)
+}
+
+test "gaps too narrow for a float to tell from nothing cause no panic" {
+  gaps = each(50..100)
+  century = 876_000h
+  var rig = Rig.new(Settings { counts_per_turn: gaps, stop_timeout: 10 * century })
+  for counts in [3 * gaps + 7, -3 * gaps - 11, 4 * gaps] {
+    for _ in 0..counts.abs() {
+      rig.jump(counts.sign(), after: if rig.shaft % gaps == 0 { 9 * century } else { 20us })
+    }
+  }
+
+  expect rig.reading().speed.is_finite()
+}
