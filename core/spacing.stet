@@ -48,7 +48,11 @@ pub fn Spacing.update(
 
   gap = position.floor_mod(settings.counts_per_turn)
   crossing = Crossing {
-    mark: if pulse.direction() is :forward { gap } else { (gap + 1) % settings.counts_per_turn },
+    mark: if pulse.direction() is :forward {
+      gap
+    } else {
+      mark_after(gap, settings.counts_per_turn)
+    },
     direction: pulse.direction(),
     time: pulse.time,
     doubt: max(settings.resolution, pulse.blind_time()),
@@ -75,10 +79,12 @@ pub fn Spacing.widths(self) -> List<F64>? {
 }
 
 // Rounding can put two marks that all but coincide in the wrong order, hence the `abs`.
-fn Spacing.width(self, gap: Int) -> F64 { (1.0 + @shift(gap + 1) - @shift(gap)).abs() }
+fn Spacing.width(self, gap: Int) -> F64 {
+  (1.0 + @shift(mark_after(gap, @shifts.size)) - @shift(gap)).abs()
+}
 
 fn Spacing.shift(self, mark: Int) -> F64 {
-  if @shifts.is_empty() { 0.0 } else { @shifts[mark.floor_mod(@shifts.size)] }
+  if @shifts.is_empty() { 0.0 } else { @shifts[mark] }
 }
 
 fn Spacing.record(edit self, gap_time: Duration, end: Crossing, counts_per_turn: Int) {
@@ -106,6 +112,10 @@ fn Spacing.learn(edit self, times: [F64], end: Crossing) {
     shift += (seen_shift - shift) / F64(@learned_turns)
     seen_shift += F64(sign) * (time / mean - 1.0)
   }
+}
+
+fn mark_after(gap: Int, counts_per_turn: Int) -> Int {
+  if gap + 1 == counts_per_turn { 0 } else { gap + 1 }
 }
 
 fn is_well_timed(from: Crossing, to: Crossing, settings: Settings) -> Bool {
