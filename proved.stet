@@ -189,7 +189,10 @@ pub fn index_twice(
     found == if lost.abs() > settings.index_tolerance { lost } else { 0 }
   }
 
-  claim if old index_check == Index.new() { result is not none }
+  // A pulse is only refused if a total is about to overflow.
+  claim result is not none
+    or (old index_check.lost_counts).abs() + settings.counts_per_turn > Int.max_value()
+    or old index_check.mismatches + 2 > Int.max_value()
 
   _ = try index_check.update(first, settings)
   proof index.finds_shortfall(first, second, turns, lost, settings.counts_per_turn)

@@ -65,6 +65,8 @@ pub fn QuadratureEncoder.index_pulse(edit self) -> ignorable Int fails Problem {
 // Returns the position and the speed, taking it that the lines haven't changed since the last
 // update.
 pub fn QuadratureEncoder.reading(self, now: Duration) -> Reading {
+  claim @tracker.has_totals_of(result)
+
   @tracker.reading(now, quiet_until: now)
 }
 
@@ -129,6 +131,8 @@ pub fn CounterEncoder.index_pulse(edit self, count: Int) -> ignorable Int fails 
 // Returns the position and the speed. Nothing is known of the time since the last snapshot, so the
 // speed is held from then until the stopping timeout.
 pub fn CounterEncoder.reading(self, now: Duration) -> Reading {
+  claim @tracker.has_totals_of(result)
+
   @tracker.reading(now, quiet_until: @tracker.sampled_at)
 }
 

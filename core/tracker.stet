@@ -115,6 +115,10 @@ pub fn Tracker.reading(self, now: Duration, quiet_until: Duration) -> Reading {
   }
 }
 
+pub spec fn Tracker.has_totals_of(self, reading: Reading) -> Bool {
+  reading.position == @position and reading.direction == @direction and reading.errors == @errors
+}
+
 // Whether a sample is in order, and the totals have room for it.
 pub spec fn Tracker.accepts(self, time: Duration, counts: Int?) -> Bool {
   time >= @sampled_at
