@@ -1,5 +1,5 @@
 // Makes the signals that a real encoder would, without using any of the package's logic.
-import tachometer { Lines, QuadratureEncoder, Reading, Settings }
+import tachometer { CounterEncoder, Lines, QuadratureEncoder, Reading, Settings }
 
 // Two square waves with a period of four counts, the second a count behind the first.
 pub fn lines_at(position: Int) -> Lines {
@@ -26,3 +26,27 @@ pub fn Rig.turn(edit self, counts: Int, interval: Duration) {
 }
 
 pub fn Rig.reading(self, after: Duration = 0s) -> Reading { @encoder.reading(@now + after) }
+
+// A shaft that's wired to a 16-bit counter. Both start at position 0 and time 0.
+pub data CounterRig { encoder: CounterEncoder, shaft: Int = 0, now: Duration = 0s }
+
+const modulus = 65_536
+
+pub fn CounterRig.new(settings: Settings) -> CounterRig {
+  CounterRig { encoder: CounterEncoder.new(settings, modulus, 0s, 0) }
+}
+
+// Takes the next snapshot, by which time the shaft has moved by these counts.
+pub fn CounterRig.jump(edit self, counts: Int, after: Duration) {
+  @now += after
+  @shaft += counts
+  @encoder.update(@now, @shaft.floor_mod(modulus))
+}
+
+// Takes a snapshot just before the move too, so that it's timed as well as one on the lines is.
+pub fn CounterRig.watched_jump(edit self, counts: Int, after: Duration) {
+  @jump(0, after)
+  @jump(counts, after: 0s)
+}
+
+pub fn CounterRig.reading(self, after: Duration = 0s) -> Reading { @encoder.reading(@now + after) }

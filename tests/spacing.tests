@@ -1,6 +1,6 @@
 import random
 import tachometer { CounterEncoder, Settings }
-import ./signals { Rig }
+import ./signals { CounterRig, Rig }
 
 const settings = Settings { counts_per_turn: 8, smoothing: 0s }
 const uneven = [1.3, 0.7, 1.0, 0.4, 2.5, 0.6, 0.9, 0.6]
@@ -137,4 +137,34 @@ test "snapshots in step with the shaft aren't taken for spacing" {
   var encoder = CounterEncoder.new(settings, 65_536, 0s, 0)
   for tick in 1..1000 { encoder.update(tick * 1ms, tick * 2 / 5) }
   expect encoder.spacing() is none
+}
+
+test "a counter that moves by several counts at once teaches no spacing" {
+  // Each jump is well timed, but nothing shows how its time was shared among its gaps.
+  counts = each(2, 3, -2)
+  var rig = CounterRig.new(settings)
+  for jump in 0..80 {
+    rig.watched_jump(counts, after: scaled(100ms, uneven[jump % 8]))
+  }
+
+  expect rig.encoder.spacing() is none
+}
+
+test "what's learned takes the ripple out of snapshots of several counts" {
+  way = each(1, -1)
+  counts = each(2, 3, 5, 8, 11)
+  var rig = CounterRig.new(settings)
+  for _ in 0..17 {
+    rig.watched_jump(1, after: scaled(10ms, uneven[rig.shaft % 8]))
+  }
+
+  rig.jump(2 * way, after: 10ms)
+  for _ in 0..16 {
+    // Each snapshot is taken just as the shaft leaves the last of these gaps.
+    gaps = List.filled_by(counts, passed => uneven[(rig.shaft + passed * way).floor_mod(8)])
+    rig.jump(counts * way, after: scaled(50ms, gaps.sum()))
+    expect rig.reading().speed.is_near(F64(20 * way), 1e-6)
+  }
+
+  expect is_spaced_as(rig.encoder.spacing(), uneven)
 }

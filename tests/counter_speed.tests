@@ -1,0 +1,121 @@
+// A counter's speed as the shaft starts, stops and turns round, with many counts in a snapshot.
+import tachometer { Settings }
+import ./signals { CounterRig, Rig }
+
+const settings = Settings { counts_per_turn: 4096 }
+
+test "the first speed after a stop is the snapshot's own, whichever way it moved" {
+  way = each(1, -1)
+  var rig = CounterRig.new(settings)
+  rig.jump(10 * way, after: 125ms)
+  expect rig.reading().speed == F64(80 * way)
+
+  rig.jump(0, after: 1s)
+  rig.jump(2 * way, after: 250ms)
+  expect rig.reading().speed == F64(8 * way)
+}
+
+test "one count after a stop gives no speed, and the next is timed from it" {
+  way = each(1, -1)
+  var rig = CounterRig.new(settings)
+  rig.jump(way, after: 125ms)
+  expect rig.reading().speed == 0.0
+
+  rig.jump(0, after: 125ms)
+  rig.jump(way, after: 125ms)
+  expect rig.reading().speed == F64(4 * way)
+}
+
+test "a snapshot that turns round is measured from the mark that it crosses again" {
+  way = each(1, -1)
+  var rig = CounterRig.new(settings)
+  rig.jump(100 * way, after: 125ms)
+  if each(true, false) { rig.jump(0, after: 1s) }
+
+  rig.jump(-5 * way, after: 125ms)
+  expect rig.reading().speed == F64(-32 * way)
+}
+
+test "a snapshot that makes up for a step back doesn't count that mark twice" {
+  way = each(1, -1)
+  var rig = CounterRig.new(Settings { ..settings, smoothing: 0s })
+  rig.jump(100 * way, after: 125ms)
+  rig.jump(-way, after: 125ms)
+  expect rig.reading().speed == 0.0
+
+  rig.jump(5 * way, after: 125ms)
+  expect rig.reading().speed == F64(16 * way)
+}
+
+test "a change of speed is followed with the smoothing's time constant" {
+  var rig = CounterRig.new(Settings { ..settings, smoothing: 1s })
+  for _ in 0..200 { rig.jump(10, after: 10ms) }
+  for _ in 0..100 { rig.jump(20, after: 10ms) }
+
+  // After one time constant, 1/e of the change is still to come.
+  expect rig.reading().speed.is_near(2000.0 - 1000.0 * (-1.0).exp(), 5.0)
+}
+
+test "a snapshot that's an error adds nothing to the speed" {
+  var rig = CounterRig.new(Settings { ..settings, smoothing: 0s })
+  rig.jump(10, after: 125ms)
+  rig.jump(32_768, after: 125ms)
+  expect rig.reading().errors == 1 and rig.reading().speed == 16.0
+
+  rig.jump(10, after: 125ms)
+  expect rig.reading().speed == 40.0
+}
+
+// These are on both sides of the window and of the timeout.
+table Pace | time: Duration {
+  at_once  | 0s
+  racing   | 100us
+  brisk    | 3ms
+  slow     | 40ms
+  creeping | 600ms
+  stopped  | 1s
+}
+
+// Generated lists are short, so each item is a stretch of steady movement.
+data Stretch { counts: Int where -9 <= it <= 9, pace: Pace, times: Int where 1 <= it <= 20 }
+
+const short_turn = Settings { counts_per_turn: 4 }
+
+test "a counter that sees each count as it comes reads just as the lines do" (
+  stretches: List<Stretch>,
+) {
+  var lines = Rig.new(short_turn), counter = CounterRig.new(short_turn)
+  for stretch in stretches {
+    for _ in 0..stretch.times {
+      lines.jump(stretch.counts.sign(), after: stretch.pace.time)
+      counter.watched_jump(stretch.counts.sign(), after: stretch.pace.time)
+      expect counter.reading() == lines.reading()
+      expect counter.encoder.spacing() == lines.encoder.spacing()
+    }
+  }
+}
+
+test "the same snapshots backward give the opposite speed" (stretches: List<Stretch>) {
+  var rig = CounterRig.new(short_turn), mirror = CounterRig.new(short_turn)
+  for stretch in stretches {
+    for _ in 0..stretch.times {
+      rig.jump(stretch.counts, after: stretch.pace.time)
+      mirror.jump(-stretch.counts, after: stretch.pace.time)
+      expect mirror.reading().speed == -rig.reading().speed
+      expect mirror.reading().method == rig.reading().method
+    }
+  }
+}
+
+test "whatever came before, steady snapshots settle on the true speed" (
+  stretches: List<Stretch>,
+  counts: i8,
+) {
+  var rig = CounterRig.new(settings)
+  for stretch in stretches {
+    for _ in 0..stretch.times { rig.jump(stretch.counts, after: stretch.pace.time) }
+  }
+
+  for _ in 0..250 { rig.jump(counts, after: 4ms) }
+  expect rig.reading().speed.is_near(250.0 * F64(counts), 1e-6)
+}
