@@ -168,3 +168,74 @@ test "what's learned takes the ripple out of snapshots of several counts" {
 
   expect is_spaced_as(rig.encoder.spacing(), uneven)
 }
+
+// Makes one turn of two gaps that take 200ms together, and returns the first gap's learned width.
+fn width_after_turn(edit rig: Rig, first_gap: Duration) -> F64? {
+  rig.jump(1, after: 200ms - first_gap)
+  rig.jump(1, after: first_gap)
+  (try rig.encoder.spacing())[0]
+}
+
+test "the first eight turns weigh the same, and each later one weighs an eighth" {
+  var rig = Rig.new(Settings { counts_per_turn: 2 })
+  rig.jump(1, after: 100ms)
+  expect width_after_turn(edit rig, 100ms) is none
+
+  // The first turn that's learned makes the gap 1.04 counts wide, and the next seven make it 1.
+  expect width_after_turn(edit rig, 104ms) is some(first) and first.is_near(1.04, 1e-9)
+  var excess = 0.04
+  for turns in 2..=24 {
+    excess = if turns <= 8 { 0.04 / F64(turns) } else { excess * 7.0 / 8.0 }
+    expect width_after_turn(edit rig, 100ms) is some(width) and width.is_near(1.0 + excess, 1e-9)
+  }
+}
+
+// Whether anything is learned from a turn whose gaps take `even` each, and then one that's changed.
+fn learns_from(even: Duration, changed: [Duration]) -> Bool {
+  var rig = Rig.new(Settings { counts_per_turn: changed.size })
+  rig.turn(changed.size + 1, even)
+  for time in changed { rig.jump(1, after: time) }
+  rig.encoder.spacing() is not none
+}
+
+test "two turns may differ by 5% of a turn in all, and no more" {
+  expect learns_from(100ms, [104_990us, 95_010us])
+  expect not learns_from(100ms, [105_010us, 94_990us])
+}
+
+test "a gap may take 1.5 times as long in either turn as in the other, and no more" {
+  others = List.filled(39, 30ms)
+  expect learns_from(30ms, others + [44_990us]) and learns_from(30ms, others + [20_010us])
+  expect not learns_from(30ms, others + [45_010us]) and not learns_from(30ms, others + [19_990us])
+}
+
+test "a gap has to last 20 times the resolution, and less than the timeout" {
+  expect learns_from(20us, [20us, 20us]) and not learns_from(19us, [19us, 19us])
+  expect learns_from(1s - 1us, [1s - 1us, 1s - 1us]) and not learns_from(1s, [1s, 1s])
+}
+
+test "two turns that are alike teach nothing if there's a stop or a turn round between them" {
+  var rig = Rig.new(settings)
+  rig.turn(each(9, 13), 10ms)
+  way = each(1, -1)
+  if way == 1 { rig.jump(1, after: 1s) } else { rig.turn(-2, 10ms) }
+
+  rig.turn(15 * way, 10ms)
+  expect rig.encoder.spacing() is none
+
+  rig.turn(way, 10ms)
+  expect rig.encoder.spacing() is not none
+}
+
+test "a counter's gap teaches nothing if either end of it went unwatched for too long" {
+  unwatched = each(5ms, 5001us)
+  late_count = each(0, 16)
+  var rig = CounterRig.new(settings)
+  for count in 0..17 {
+    blind_time = if count == late_count { unwatched } else { 0s }
+    rig.jump(0, after: 100ms - blind_time)
+    rig.jump(1, after: blind_time)
+  }
+
+  expect (rig.encoder.spacing() is not none) == (unwatched == 5ms)
+}
