@@ -3,8 +3,10 @@
 // The estimate only changes when a pulse arrives. Silence can only put a limit on it, and that
 // limit falls as the silence grows, which is why the speed can't rise between pulses.
 
+must not panic
+
 import ./pulse { Direction, Magnitude, Pulse, Stride, Travel }
-import ./settings { Settings }
+import ./settings { Interval, Settings }
 
 // Timing measures the speed at every pulse. Counting adds pulses up for a window, which it starts
 // and ends on a pulse, so that no fraction of a count is left over.
@@ -35,7 +37,7 @@ type Run {
   // In counts a second.
   estimate: Magnitude = 0.0,
   // The length of time that the estimate stands for, which is its weight against a new measurement.
-  memory: Duration = 0s,
+  memory: Duration where it >= 0s = 0s,
   method: Method = :timing,
 }
 
@@ -98,6 +100,7 @@ fn Run.advance(edit self, pulse: Pulse, stride: Stride, settings: Settings) {
   @crossed_at = pulse.time
   @is_behind_mark = false
   @next_gap = stride.next_gap
+  prove @pending_distance + stride.distance >= 0.0
   @pending_distance += stride.distance
 
   elapsed = pulse.time - @pending_since
@@ -124,11 +127,24 @@ fn Run.catch_up(edit self, silence: Duration, settings: Settings) {
 
 // Blends the pending travel into the estimate. Weighing by time, and not by pulse, keeps short
 // intervals from pulling the average up.
-fn Run.measure(edit self, elapsed: Duration, settings: Settings) {
-  span = @memory + elapsed
-  @estimate = (@estimate * @memory.float_seconds() + @pending_distance) / span.float_seconds()
-  @memory = min(span, settings.smoothing)
+fn Run.measure(edit self, elapsed: Interval, settings: Settings) {
+  @estimate = blend(@estimate, @memory, @pending_distance, elapsed)
+  @memory = min(@memory + elapsed, settings.smoothing)
   @clear_pending()
+}
+
+// The average speed over `memory` at the estimate, and then `elapsed` in which to go the distance.
+fn blend(estimate: Magnitude, memory: Duration, distance: Magnitude, elapsed: Interval) -> F64 {
+  require memory >= 0s
+
+  claim result >= 0.0
+
+  // The type allows an infinite estimate, and that times zero would be NaN.
+  remembered = if memory > 0s { estimate * memory.float_seconds() } else { 0.0 }
+  prove if memory > 0s { 1e-7 <= memory.float_seconds() <= 1e13 }
+  prove remembered >= 0.0
+  prove 1e-7 <= (memory + elapsed).float_seconds() <= 1e13
+  (remembered + distance) / (memory + elapsed).float_seconds()
 }
 
 fn Run.clear_pending(edit self) {
@@ -150,12 +166,18 @@ fn Run.has_stopped(self, now: Duration, settings: Settings) -> Bool {
 }
 
 fn Run.speed_after(self, silence: Duration, settings: Settings) -> F64 {
+  claim 0.0 <= result <= @estimate
+
   if silence <= settings.window { return @estimate }
   if @is_behind_mark { return 0.0 }
   min(@estimate, speed_limit(@next_gap, silence))
 }
 
-fn speed_limit(gap: Magnitude, silence: Duration) -> F64 {
+fn speed_limit(gap: Magnitude, silence: Interval) -> F64 {
+  claim result >= 0.0
+
+  prove 1e-7 <= silence.float_seconds() <= 1e13
+  prove overdue_gaps * gap >= 0.0
   overdue_gaps * gap / silence.float_seconds()
 }
 
@@ -192,7 +214,6 @@ proof fn silence_slows(run: Run, short: Duration, long: Duration, settings: Sett
 
   claim 0.0 <= run.speed_after(long, settings) <= run.speed_after(short, settings)
 
-  if long > 0s { limit_falls(run.next_gap, long, long) }
   if short > 0s { limit_falls(run.next_gap, short, long) }
 }
 

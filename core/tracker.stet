@@ -77,6 +77,8 @@ pub fn Tracker.update(edit self, time: Duration, counts: Int?, quiet_until: Dura
 
 // Measures the counts by which the latest sample moved.
 fn Tracker.measure_move(edit self, counts: Int, quiet_until: Duration) {
+  require counts != 0
+
   pulse = Pulse { time: @sampled_at, quiet_until, counts }
 
   // The first count after turning round only crosses the same mark again.
