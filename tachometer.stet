@@ -5,6 +5,9 @@
 
 pub module
 
+// This covers the modules in core/ too.
+must not panic
+
 import ./core/pulse
 import ./core/quadrature
 import ./core/settings as options

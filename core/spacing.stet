@@ -5,35 +5,39 @@
 // and n + 1.
 
 import ./pulse { Direction, Pulse, Stride, Travel }
-import ./settings { Settings }
+import ./settings { Interval, Settings }
+import ./turns { Seconds, are_alike, mean_of, seconds_of, without_trend }
 
 // A gap has to last this many times the doubt in its timestamps. Otherwise a sampling clock that's
 // in step with the shaft would be learned as spacing.
 const min_precision = 20
 
-// Two turns are alike if their gaps' times differ by this share of a turn at most, all told, and no
-// one gap differs by more than the ratio.
-const max_turn_difference = 0.05
-const max_gap_ratio = 1.5
-
 // What's learned is an average over about this many of the latest turns.
 const averaged_turns = 8
+
+// This range is far wider than any real shift. It shows that none is infinite or NaN.
+type Shift = F64 where -1e57 <= it <= 1e57
 
 // The first crossing of a mark, and how far off its timestamp may be.
 data Crossing { mark: Int, direction: Direction, time: Duration, doubt: Duration }
 
 pub type Spacing {
+  counts_per_turn: Int where it >= 1,
   // How many counts forward of its even place each mark is. Only the differences matter, so the
   // gaps always add up to a turn. It's empty until a turn has been learned.
-  shifts: List<F64> = [],
+  shifts: List<Shift> = [],
   learned_turns: Int where 0 <= it <= averaged_turns = 0,
   latest: Crossing? = none,
   // The seconds that each gap took, in the order that they were passed.
-  last_turn: List<F64> = [],
-  this_turn: List<F64> = [],
+  last_turn: List<Seconds> = [],
+  this_turn: List<Seconds> = [],
 }
+  claim @shifts.is_empty() or @shifts.size == @counts_per_turn
+  claim if @latest is some(crossing) { 0 <= crossing.mark < @counts_per_turn }
 
-pub fn Spacing.new() -> Spacing { Spacing {} }
+pub fn Spacing.new(settings: Settings) -> Spacing {
+  Spacing { counts_per_turn: settings.counts_per_turn }
+}
 
 // Takes a pulse that ended at `position`, a number of `marks` forward of the mark that was last
 // crossed before it, and returns how far that really is.
@@ -46,30 +50,26 @@ pub fn Spacing.update(
 ) -> Travel {
   if marks == 0 { return :same_mark }
 
-  gap = position.floor_mod(settings.counts_per_turn)
+  gap = position.floor_mod(@counts_per_turn)
   crossing = Crossing {
-    mark: if pulse.direction() is :forward {
-      gap
-    } else {
-      mark_after(gap, settings.counts_per_turn)
-    },
+    mark: if pulse.direction() is :forward { gap } else { @mark_after(gap) },
     direction: pulse.direction(),
     time: pulse.time,
     doubt: max(settings.resolution, pulse.blind_time()),
   }
 
-  var distance = F64(marks)
+  var distance = distance_of(marks, from: 0.0, to: 0.0)
   if replace(edit @latest, crossing) is some(before) {
-    distance += @shift(crossing.mark) - @shift(before.mark)
+    distance = distance_of(marks, from: @shift(before.mark), to: @shift(crossing.mark))
     if marks is -1 | 1 and is_well_timed(before, crossing, settings) and settings.learns_spacing {
-      @record(crossing.time - before.time, crossing, settings.counts_per_turn)
+      @record(crossing.time - before.time, crossing)
     } else {
       @last_turn.clear()
       @this_turn.clear()
     }
   }
 
-  :new_mark(Stride { distance: distance.abs(), next_gap: @width(gap) })
+  :new_mark(Stride { distance, next_gap: @width(gap) })
 }
 
 // Returns each gap's width in counts, or none if nothing has been learned.
@@ -78,18 +78,31 @@ pub fn Spacing.widths(self) -> List<F64>? {
   List.filled_by(@shifts.size, gap => @width(gap))
 }
 
-// Rounding can put two marks that all but coincide in the wrong order, hence the `abs`.
 fn Spacing.width(self, gap: Int) -> F64 {
-  (1.0 + @shift(mark_after(gap, @shifts.size)) - @shift(gap)).abs()
+  proved require 0 <= gap < @counts_per_turn
+
+  distance_of(1, from: @shift(gap), to: @shift(@mark_after(gap)))
 }
 
-fn Spacing.shift(self, mark: Int) -> F64 {
+// How far apart two marks are, given their shifts and how many marks forward the second one is.
+fn distance_of(marks: Int, from: Shift, to: Shift) -> F64 {
+  claim result >= 0.0
+
+  prove -1e58 <= to - from <= 1e58
+  (F64(marks) + (to - from)).abs()
+}
+
+fn Spacing.shift(self, mark: Int) -> Shift {
+  proved require 0 <= mark < @counts_per_turn
+
   if @shifts.is_empty() { 0.0 } else { @shifts[mark] }
 }
 
-fn Spacing.record(edit self, gap_time: Duration, end: Crossing, counts_per_turn: Int) {
-  @this_turn.push(gap_time.float_seconds())
-  if @this_turn.size < counts_per_turn { return }
+fn Spacing.record(edit self, gap_time: Interval, end: Crossing) {
+  proved require 0 <= end.mark < @counts_per_turn
+
+  @this_turn.push(seconds_of(gap_time))
+  if @this_turn.size != @counts_per_turn { return }
 
   if are_alike(@last_turn, @this_turn) {
     @learn(without_trend(@this_turn, before: @last_turn), end)
@@ -101,47 +114,43 @@ fn Spacing.record(edit self, gap_time: Duration, end: Crossing, counts_per_turn:
 
 // Averages in one turn at a steady speed, which began and ended at the same mark.
 fn Spacing.learn(edit self, times: [F64], end: Crossing) {
+  proved require times.size == @counts_per_turn, 0 <= end.mark < @counts_per_turn
+  proved require every time in times { 1e-8 <= time <= 1e15 }
+
   @shifts.grow_to(times.size, 0.0)
   @learned_turns = min(@learned_turns + 1, averaged_turns)
 
   sign = if end.direction is :forward { 1 } else { -1 }
-  mean = times.sum() / F64(times.size)
+  mean = mean_of(times)
   var seen_shift = 0.0
   for passed, time in times {
+    // A float this large is no longer changed by what's added to it.
+    invariant -1e56 <= seen_shift <= 1e56
+    invariant @shifts.size == times.size
+
     edit shift = @shifts[(end.mark + sign * passed).floor_mod(times.size)]
-    shift += (seen_shift - shift) / F64(@learned_turns)
+    shift = averaged(shift, seen_shift, @learned_turns)
+    prove -1e38 <= F64(sign) * (time / mean - 1.0) <= 1e38
     seen_shift += F64(sign) * (time / mean - 1.0)
   }
 }
 
-fn mark_after(gap: Int, counts_per_turn: Int) -> Int {
-  if gap + 1 == counts_per_turn { 0 } else { gap + 1 }
+// The average of a mark's shift over some turns, given the average before the latest one.
+fn averaged(before: Shift, latest: F64, count: Int) -> F64 {
+  proved require -1e56 <= latest <= 1e56, 1 <= count <= averaged_turns
+
+  claim -1e57 <= result <= 1e57
+
+  before + (latest - before) / F64(count)
+}
+
+fn Spacing.mark_after(self, gap: Int) -> Int {
+  proved require 0 <= gap < @counts_per_turn
+
+  if gap + 1 == @counts_per_turn { 0 } else { gap + 1 }
 }
 
 fn is_well_timed(from: Crossing, to: Crossing, settings: Settings) -> Bool {
   from.direction == to.direction
     and max(from.doubt, to.doubt) * min_precision <= to.time - from.time < settings.stop_timeout
-}
-
-// Spacing repeats in every turn, and a change of speed seldom does.
-fn are_alike(first: [F64], second: [F64]) -> Bool {
-  if first.size != second.size { return false }
-
-  var difference = 0.0
-  for gap, time in second {
-    if max(time, first[gap]) > max_gap_ratio * min(time, first[gap]) { return false }
-    difference += (time - first[gap]).abs()
-  }
-
-  difference <= max_turn_difference * second.sum()
-}
-
-// Takes out the change of pace since the turn before. Otherwise the gaps of a wheel that's coasting
-// down would seem to widen all through the turn.
-fn without_trend(times: [F64], before: [F64]) -> List<F64> {
-  slowing = 1.0 - before.sum() / times.sum()
-  List.filled_by(times.size, gap => {
-    turns_from_middle = (F64(gap) + 0.5) / F64(times.size) - 0.5
-    times[gap] / (1.0 + slowing * turns_from_middle)
-  })
 }

@@ -3,8 +3,6 @@
 // The estimate only changes when a pulse arrives. Silence can only put a limit on it, and that
 // limit falls as the silence grows, which is why the speed can't rise between pulses.
 
-must not panic
-
 import ./pulse { Direction, Magnitude, Pulse, Stride, Travel }
 import ./settings { Interval, Settings }
 

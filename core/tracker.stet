@@ -45,13 +45,13 @@ pub type Tracker {
   direction: Direction? = none,
   errors: Int = 0,
   pub readonly speedometer: Speedometer = Speedometer.new(),
-  pub readonly spacing: Spacing = Spacing.new(),
+  pub readonly spacing: Spacing,
   pub readonly index: Index = Index.new(),
 }
   claim @speedometer.is_quiet_since(@sampled_at)
 
 pub fn Tracker.new(settings: Settings, time: Duration) -> Tracker {
-  Tracker { settings, sampled_at: time }
+  Tracker { settings, sampled_at: time, spacing: Spacing.new(settings) }
 }
 
 // Takes a sample that moved by some counts, or by none if its transition was impossible. The old
@@ -100,7 +100,7 @@ pub fn Tracker.index_pulse(edit self, offset: Int) -> Int fails Problem {
 
 // Once counts are lost, what was learned would be applied to the wrong marks, and add to the
 // ripple.
-fn Tracker.forget_spacing(edit self) { @spacing = Spacing.new() }
+fn Tracker.forget_spacing(edit self) { @spacing = Spacing.new(@settings) }
 
 pub fn Tracker.reading(self, now: Duration, quiet_until: Duration) -> Reading {
   // A sample can slip in just after the caller has read the clock, so an earlier time isn't a
