@@ -51,6 +51,8 @@ pub fn QuadratureEncoder.update(edit self, time: Duration, lines: Lines) -> igno
     identical(self, old self)
   }
 
+  claim @tracker.index == old @tracker.index
+
   counts = quadrature.counts_between(@lines, lines)
   @tracker.update(time, counts, quiet_until: time)
   @lines = lines
@@ -61,6 +63,8 @@ pub fn QuadratureEncoder.update(edit self, time: Duration, lines: Lines) -> igno
 // newly lost. The first one only sets the place at which the others are expected.
 pub fn QuadratureEncoder.index_pulse(edit self) -> ignorable Int fails Problem {
   claim if succeeds { @tracker.has_counted(old @tracker, 0) } else { identical(self, old self) }
+  claim if succeeds { @tracker.has_checked(old @tracker, 0, result) }
+  claim if (old @tracker).accepts_index(0) { succeeds }
 
   @tracker.index_pulse(offset: 0)
 }
@@ -113,6 +117,8 @@ pub fn CounterEncoder.update(edit self, time: Duration, count: Int) -> ignorable
     identical(self, old self)
   }
 
+  claim @tracker.index == old @tracker.index
+
   check_count(count, @modulus)
   counts = wrapping.counts_between(@count, count, @modulus)
   @tracker.update(time, counts, quiet_until: @tracker.sampled_at)
@@ -125,6 +131,16 @@ pub fn CounterEncoder.update(edit self, time: Duration, count: Int) -> ignorable
 // lost.
 pub fn CounterEncoder.index_pulse(edit self, count: Int) -> ignorable Int fails Problem {
   claim if succeeds { @tracker.has_counted(old @tracker, 0) } else { identical(self, old self) }
+  claim if 0 <= count < @modulus
+      and wrapping.counts_between(@count, count, @modulus) is some(moved) {
+    if succeeds {
+      @tracker.has_checked(old @tracker, moved, result)
+    } else {
+      not (old @tracker).accepts_index(moved)
+    }
+  } else {
+    fails
+  }
 
   check_count(count, @modulus)
   offset = wrapping.counts_between(@count, count, @modulus) else fail :ambiguous_index

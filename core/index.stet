@@ -17,6 +17,16 @@ pub fn Index.new() -> Index { Index {} }
 // Takes a pulse that came at a counted position, and returns the counts that it shows to be newly
 // lost. Returns none, and changes nothing, if a total would overflow.
 pub fn Index.update(edit self, position: Int, settings: Settings) -> Int? {
+  claim if (old self).is_within_turn(settings) and (old self).has_room(settings) {
+    result is not none
+  }
+
+  claim if result is some(lost) {
+    @has_checked(old self, position, lost, settings)
+  } else {
+    self == old self
+  }
+
   place = position.floor_mod(settings.counts_per_turn)
   expected = @expected else {
     @expected = place
@@ -44,8 +54,56 @@ fn shortfall(place: Place, expected: Place, counts_per_turn: Int) -> Int {
   if forward <= counts_per_turn / 2 { forward } else { forward - counts_per_turn }
 }
 
+pub spec fn Index.is_within_turn(self, settings: Settings) -> Bool {
+  if @expected is some(place) { place < settings.counts_per_turn } else { true }
+}
+
+// Whether the totals have room for whatever one more pulse reports.
+pub spec fn Index.has_room(self, settings: Settings) -> Bool {
+  @lost_counts.abs() + settings.counts_per_turn / 2 <= Int.max_value()
+    and @mismatches < Int.max_value()
+}
+
+// Whether this is `before`, after a pulse at a counted position that reported `lost`.
+pub spec fn Index.has_checked(
+  self,
+  before: Index,
+  position: Int,
+  lost: Int,
+  settings: Settings,
+) -> Bool {
+  place = position.floor_mod(settings.counts_per_turn)
+  found = if before.expected is some(expected) {
+    shortfall(place, expected, settings.counts_per_turn)
+  } else {
+    0
+  }
+
+  lost == (if found.abs() > settings.index_tolerance { found } else { 0 })
+    and @lost_counts == before.lost_counts + lost
+    and @mismatches == before.mismatches + Int(lost != 0)
+    and if lost != 0 or before.expected is none {
+      @expected is some(next) and next == place
+    } else {
+      @expected == before.expected
+    }
+}
+
+// Whether the index is taken to be at this true position, which is a counted position plus the lost
+// counts.
+pub spec fn Index.is_anchored_at(self, true_position: Int, settings: Settings) -> Bool {
+  @expected is some(place)
+    and place == (true_position - @lost_counts).floor_mod(settings.counts_per_turn)
+}
+
+pub proof fn whole_turns_keep_anchor(index: Index, anchor: Int, turns: Int, settings: Settings) {
+  require index.is_anchored_at(anchor, settings)
+
+  claim index.is_anchored_at(anchor + turns * settings.counts_per_turn, settings)
+}
+
 pub proof fn finds_shortfall(first: Int, second: Int, turns: Int, lost: Int, counts_per_turn: Int) {
-  require -counts_per_turn < 2 * lost < counts_per_turn
+  require -counts_per_turn < 2 * lost < counts_per_turn <= Int.max_value()
   require second == first + turns * counts_per_turn - lost
 
   claim shortfall(

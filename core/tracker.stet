@@ -49,6 +49,7 @@ pub type Tracker {
   pub readonly index: Index = Index.new(),
 }
   claim @speedometer.is_quiet_since(@sampled_at)
+  claim @index.is_within_turn(@settings)
 
 pub fn Tracker.new(settings: Settings, time: Duration) -> Tracker {
   Tracker { settings, sampled_at: time, spacing: Spacing.new(settings) }
@@ -60,6 +61,7 @@ pub fn Tracker.update(edit self, time: Duration, counts: Int?, quiet_until: Dura
     fails Problem {
   claim succeeds == (old self).accepts(time, counts)
   claim if succeeds { @has_counted(old self, counts) } else { identical(self, old self) }
+  claim @index == old @index
 
   if time < @sampled_at { fail :time_went_backward }
   position = @position.checked_add(counts else 0) else fail :overflow
@@ -118,7 +120,21 @@ pub fn Tracker.reading(self, now: Duration, quiet_until: Duration) -> Reading {
 }
 
 pub spec fn Tracker.has_totals_of(self, reading: Reading) -> Bool {
-  reading.position == @position and reading.direction == @direction and reading.errors == @errors
+  reading.position == @position
+    and reading.direction == @direction
+    and reading.errors == @errors
+    and reading.lost_counts == @index.lost_counts
+    and reading.index_mismatches == @index.mismatches
+}
+
+// Whether the totals have room for an index pulse that's `offset` counts forward of the position.
+pub spec fn Tracker.accepts_index(self, offset: Int) -> Bool {
+  Int.min_value() <= @position + offset <= Int.max_value() and @index.has_room(@settings)
+}
+
+// Whether the index's totals are those of `before`, after such a pulse reported `lost`.
+pub spec fn Tracker.has_checked(self, before: Tracker, offset: Int, lost: Int) -> Bool {
+  @index.has_checked(before.index, before.position + offset, lost, before.settings)
 }
 
 // Whether a sample is in order, and the totals have room for it.
@@ -142,4 +158,5 @@ pub spec fn Tracker.has_counted(self, before: Tracker, counts: Int?) -> Bool {
   @position == before.position + moved
     and @direction == direction
     and @errors == before.errors + Int(counts is none)
+    and @settings == before.settings
 }
