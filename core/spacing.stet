@@ -4,7 +4,7 @@
 // are numbered by position within the turn: gap n, where the position is n, lies between marks n
 // and n + 1.
 
-import ./pulse { Direction, Pulse, Stride, Travel }
+import ./pulse { Direction, Pulse, Stride, Travel, min_distance }
 import ./settings { Interval, Settings }
 import ./turns { Seconds, are_alike, mean_of, seconds_of, without_trend }
 
@@ -85,11 +85,13 @@ fn Spacing.width(self, gap: Int) -> F64 {
 }
 
 // How far apart two marks are, given their shifts and how many marks forward the second one is.
+// Rounding can put two that all but coincide in one place, and passing them would then read as a
+// stop.
 fn distance_of(marks: Int, from: Shift, to: Shift) -> F64 {
-  claim result >= 0.0
+  claim result >= min_distance
 
   prove -1e58 <= to - from <= 1e58
-  (F64(marks) + (to - from)).abs()
+  max((F64(marks) + (to - from)).abs(), min_distance)
 }
 
 fn Spacing.shift(self, mark: Int) -> Shift {

@@ -76,3 +76,16 @@ test "gaps too narrow for a float to tell from nothing cause no panic" {
 
   expect rig.reading().speed.is_finite()
 }
+
+test "a gap too narrow for a float still has a width, and gives a speed" {
+  gaps = each(50..100)
+  century = 876_000h
+  var rig = Rig.new(Settings { counts_per_turn: gaps, stop_timeout: 70 * century, smoothing: 0s })
+  rig.jump(1, after: 20us)
+  for _ in 0..4 * gaps {
+    rig.jump(1, after: if rig.shaft % gaps == 0 { 60 * century } else { 20us })
+    expect rig.reading(after: century).speed > 0.0
+  }
+
+  expect rig.encoder.spacing() is some(widths) and widths.all(width => width > 0.0)
+}
