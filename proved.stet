@@ -1,7 +1,7 @@
 // The package's rules over whole histories of calls, in terms of what a user reads. This file is
 // only here for its proofs, and users can't import it.
 
-part proofs/lost_counts
+part proofs/lost_counts, proofs/moving
 
 import ./core/index { Index }
 import ./core/speed { has_faded }
@@ -97,7 +97,12 @@ pub fn wait_on_lines(
   }
 
   claim if result is some(reading) and is_timed_out(old encoder.tracker, later) {
-    reading.speed == 0.0
+    reading.speed == 0.0 and reading.method is none
+  }
+
+  claim if result is some(reading) {
+    has_only_waited(old encoder.tracker, encoder.tracker)
+      and identical(reading, encoder.reading(later))
   }
 
   for input in inputs {
@@ -131,7 +136,12 @@ pub fn wait_on_counter(
   }
 
   claim if result is some(reading) and is_timed_out(old encoder.tracker, later) {
-    reading.speed == 0.0
+    reading.speed == 0.0 and reading.method is none
+  }
+
+  claim if result is some(reading) {
+    has_only_waited(old encoder.tracker, encoder.tracker)
+      and identical(reading, encoder.reading(later))
   }
 
   for input in inputs {
@@ -166,6 +176,7 @@ spec fn is_timed_out(tracker: Tracker, now: Duration) -> Bool {
 
 spec fn has_only_waited(before: Tracker, after: Tracker) -> Bool {
   identical(after.speedometer, before.speedometer)
+    and after.direction == before.direction
     and after.settings == before.settings
     and after.sampled_at >= before.sampled_at
 }

@@ -3,7 +3,7 @@
 // The estimate only changes when a pulse arrives. Silence can only put a limit on it, and that
 // limit falls as the silence grows, which is why the speed can't rise between pulses.
 
-import ./pulse { Direction, Magnitude, Pulse, Stride, Travel }
+import ./pulse { Direction, Distance, Magnitude, Pulse, Stride, Travel, min_distance }
 import ./settings { Interval, Settings }
 
 // Timing measures the speed at every pulse. Counting adds pulses up for a window, which it starts
@@ -28,7 +28,7 @@ type Run {
   crossed_at: Duration,
   is_behind_mark: Bool = false,
   // The distance from that mark to the next.
-  next_gap: Magnitude = 1.0,
+  next_gap: Distance = 1.0,
   // The travel that hasn't been measured yet, and when it began.
   pending_since: Duration,
   pending_distance: Magnitude = 0.0,
@@ -44,6 +44,20 @@ pub type Speedometer { run: Run? = none }
 pub fn Speedometer.new() -> Speedometer { Speedometer {} }
 
 pub fn Speedometer.update(edit self, pulse: Pulse, travel: Travel, settings: Settings) {
+  proved require pulse.quiet_until <= pulse.time,
+    if @run is some(run) { run.is_sound(pulse.quiet_until) }
+  proved require travel is :new_mark(_) or pulse.is_single()
+
+  claim @has_followed(pulse.direction(), pulse.time)
+  claim @has_taken(
+    old self,
+    pulse.time,
+    pulse.quiet_until,
+    pulse.counts,
+    travel is :new_mark(_),
+    settings,
+  )
+
   if edit @run is some(run) and pulse.time - run.crossed_at < settings.stop_timeout {
     run.follow(pulse, travel, settings)
   } else if travel is :new_mark(stride) and not pulse.is_single() {
@@ -58,6 +72,15 @@ pub fn Speedometer.update(edit self, pulse: Pulse, travel: Travel, settings: Set
 
 // Returns the speed in counts a second, given that no pulse arrived up to `quiet_until`.
 pub fn Speedometer.speed(self, now: Duration, quiet_until: Duration, settings: Settings) -> F64 {
+  claim if @run is some(current) and not current.has_stopped(now, settings) {
+    size = current.speed_after(quiet_until - current.reached_at, settings)
+    (result > 0.0) == (size > 0.0 and current.heading is :forward)
+      and (result < 0.0) == (size > 0.0 and current.heading is :backward)
+      and (result == 0.0) == (size == 0.0)
+  } else {
+    result == 0.0
+  }
+
   run = @run else return 0.0
   if run.has_stopped(now, settings) { return 0.0 }
 
@@ -78,6 +101,8 @@ fn Run.new(heading: Direction, time: Duration) -> Run {
 }
 
 fn Run.follow(edit self, pulse: Pulse, travel: Travel, settings: Settings) {
+  proved require pulse.quiet_until <= pulse.time, @is_sound(pulse.quiet_until)
+
   // Bounce and vibration cross one mark over and over. Timing that would give a huge speed.
   :new_mark(stride) = travel else {
     @crossed_at = pulse.time
@@ -93,12 +118,18 @@ fn Run.follow(edit self, pulse: Pulse, travel: Travel, settings: Settings) {
 }
 
 fn Run.advance(edit self, pulse: Pulse, stride: Stride, settings: Settings) {
+  proved require pulse.quiet_until <= pulse.time, @is_sound(pulse.quiet_until)
+
+  claim @is_sound(pulse.time) and @reached_at == pulse.time and not @is_behind_mark
+  claim @heading == old @heading
+  claim if pulse.time > old @crossed_at { @estimate > 0.0 }
+
   @catch_up(pulse.quiet_until - @reached_at, settings)
   @reached_at = pulse.time
   @crossed_at = pulse.time
   @is_behind_mark = false
   @next_gap = stride.next_gap
-  prove @pending_distance + stride.distance >= 0.0
+  prove @pending_distance + stride.distance >= min_distance
   @pending_distance += stride.distance
 
   elapsed = pulse.time - @pending_since
@@ -136,11 +167,13 @@ fn blend(estimate: Magnitude, memory: Duration, distance: Magnitude, elapsed: In
   require memory >= 0s
 
   claim result >= 0.0
+  claim if distance >= min_distance { result > 0.0 }
 
   // The type allows an infinite estimate, and that times zero would be NaN.
   remembered = if memory > 0s { estimate * memory.float_seconds() } else { 0.0 }
   prove if memory > 0s { 1e-7 <= memory.float_seconds() <= 1e13 }
   prove remembered >= 0.0
+  prove if distance >= min_distance { remembered + distance >= min_distance }
   prove 1e-7 <= (memory + elapsed).float_seconds() <= 1e13
   (remembered + distance) / (memory + elapsed).float_seconds()
 }
@@ -165,23 +198,57 @@ fn Run.has_stopped(self, now: Duration, settings: Settings) -> Bool {
 
 fn Run.speed_after(self, silence: Duration, settings: Settings) -> F64 {
   claim 0.0 <= result <= @estimate
+  claim if @estimate > 0.0 and not @is_behind_mark { result > 0.0 }
 
   if silence <= settings.window { return @estimate }
   if @is_behind_mark { return 0.0 }
   min(@estimate, speed_limit(@next_gap, silence))
 }
 
-fn speed_limit(gap: Magnitude, silence: Interval) -> F64 {
-  claim result >= 0.0
+fn speed_limit(gap: Distance, silence: Interval) -> F64 {
+  claim result > 0.0
 
   prove 1e-7 <= silence.float_seconds() <= 1e13
-  prove overdue_gaps * gap >= 0.0
+  prove overdue_gaps * gap >= min_distance
   overdue_gaps * gap / silence.float_seconds()
 }
 
 // Whether no new mark has been reached after this time.
 pub spec fn Speedometer.is_quiet_since(self, time: Duration) -> Bool {
   if @run is some(run) { run.reached_at <= time } else { true }
+}
+
+// Whether the latest count went this way, and came no later than this time.
+pub spec fn Speedometer.has_followed(self, direction: Direction?, time: Duration) -> Bool {
+  run = @run else return direction is none
+  direction is some(way) and run.is_behind_mark == (way != run.heading) and run.is_sound(time)
+}
+
+// Whether its times are in order up to this one, and it only counts once it has a speed.
+spec fn Run.is_sound(self, time: Duration) -> Bool {
+  @pending_since <= @reached_at <= @crossed_at <= time and (@method is :timing or @estimate > 0.0)
+}
+
+// Whether this is `before`, after a pulse. One that reaches a new mark sets the heading, and gives
+// a speed if there's anything to time it from.
+pub spec fn Speedometer.has_taken(
+  self,
+  before: Speedometer,
+  time: Duration,
+  quiet_until: Duration,
+  counts: Int,
+  is_new_mark: Bool,
+  settings: Settings,
+) -> Bool {
+  run = @run else return false
+  is_timed = (counts.abs() > 1 and quiet_until < time)
+    or (before.run is some(last) and 0s < time - last.crossed_at < settings.stop_timeout)
+  run.crossed_at == time
+    and if is_new_mark {
+      run.reached_at == time and not run.is_behind_mark and (run.estimate > 0.0 or not is_timed)
+    } else {
+      true
+    }
 }
 
 pub proof fn never_rises(
@@ -215,7 +282,7 @@ proof fn silence_slows(run: Run, short: Duration, long: Duration, settings: Sett
   if short > 0s { limit_falls(run.next_gap, short, long) }
 }
 
-proof fn limit_falls(gap: Magnitude, short: Duration, long: Duration) {
+proof fn limit_falls(gap: Distance, short: Duration, long: Duration) {
   require 0s < short <= long
 
   claim 0.0 <= speed_limit(gap, long) <= speed_limit(gap, short)

@@ -42,13 +42,14 @@ pub type Tracker {
   pub readonly settings: Settings,
   pub readonly sampled_at: Duration,
   position: Int = 0,
-  direction: Direction? = none,
+  pub readonly direction: Direction? = none,
   errors: Int = 0,
   pub readonly speedometer: Speedometer = Speedometer.new(),
   pub readonly spacing: Spacing,
   pub readonly index: Index = Index.new(),
 }
   claim @speedometer.is_quiet_since(@sampled_at)
+  claim @speedometer.has_followed(@direction, @sampled_at)
   claim @index.is_within_turn(@settings)
 
 pub fn Tracker.new(settings: Settings, time: Duration) -> Tracker {
@@ -59,9 +60,14 @@ pub fn Tracker.new(settings: Settings, time: Duration) -> Tracker {
 // position is known to have held up to `quiet_until`.
 pub fn Tracker.update(edit self, time: Duration, counts: Int?, quiet_until: Duration)
     fails Problem {
+  proved require if time >= @sampled_at { @sampled_at <= quiet_until <= time }
+
   claim succeeds == (old self).accepts(time, counts)
   claim if succeeds { @has_counted(old self, counts) } else { identical(self, old self) }
   claim @index == old @index
+  claim if succeeds and counts is some(moved) and moved != 0 {
+    @has_measured(old self, moved, quiet_until)
+  }
 
   if time < @sampled_at { fail :time_went_backward }
   position = @position.checked_add(counts else 0) else fail :overflow
@@ -80,6 +86,9 @@ pub fn Tracker.update(edit self, time: Duration, counts: Int?, quiet_until: Dura
 // Measures the counts by which the latest sample moved.
 fn Tracker.measure_move(edit self, counts: Int, quiet_until: Duration) {
   require counts != 0
+  proved require quiet_until <= @sampled_at and @speedometer.has_followed(@direction, quiet_until)
+
+  claim @has_measured(old self, counts, quiet_until)
 
   pulse = Pulse { time: @sampled_at, quiet_until, counts }
 
@@ -142,6 +151,25 @@ pub spec fn Tracker.accepts(self, time: Duration, counts: Int?) -> Bool {
   time >= @sampled_at
     and Int.min_value() <= @position + (counts else 0) <= Int.max_value()
     and @errors + Int(counts is none) <= Int.max_value()
+}
+
+// Whether the speedometer is that of `before`, after the latest sample moved by these counts.
+pub spec fn Tracker.has_measured(
+  self,
+  before: Tracker,
+  counts: Int,
+  quiet_until: Duration,
+) -> Bool {
+  steps_back = (counts == 1 and before.direction == :backward)
+    or (counts == -1 and before.direction == :forward)
+  @speedometer.has_taken(
+    before.speedometer,
+    @sampled_at,
+    quiet_until,
+    counts,
+    not steps_back,
+    @settings,
+  )
 }
 
 // Whether the totals are those of `before`, after one sample with these counts.

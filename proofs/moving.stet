@@ -1,0 +1,101 @@
+// What the speed is while pulses do arrive, in terms of the calls that a user makes.
+part of proved
+
+// A sample that moved by some counts, and the time of the sample before it.
+pub data Move { since: Duration, time: Duration, counts: Int }
+
+// Two pulses in a row, and then a reading before the next.
+pub data TwoMoves {
+  first: Move,
+  second: Move,
+  reading: Reading,
+  // The time that the reading is for, and how long it's known that no pulse came until.
+  read_at: Duration,
+  quiet_until: Duration,
+}
+
+// The speed is never against the latest move, unless that's one count back over the mark just
+// crossed. That may be bounce, so it's ridden out, but for no longer than a window.
+spec fn is_never_against(moves: TwoMoves, settings: Settings) -> Bool {
+  may_be_bounce = moves.second.counts == -moves.first.counts.sign()
+    and moves.quiet_until - moves.second.time <= settings.window
+  may_be_bounce
+    or if moves.second.counts > 0 { moves.reading.speed >= 0.0 } else { moves.reading.speed <= 0.0 }
+}
+
+// A move can be timed if it goes on the same way within the timeout, or has several counts. From
+// then until the timeout, the speed has its sign and isn't zero.
+spec fn shows_movement(moves: TwoMoves, settings: Settings) -> Bool {
+  goes_on = moves.second.counts.sign() == moves.first.counts.sign()
+    and 0s < moves.second.time - moves.first.time < settings.stop_timeout
+  has_several = moves.second.counts.abs() > 1 and moves.second.since < moves.second.time
+  if (goes_on or has_several) and moves.read_at - moves.second.time < settings.stop_timeout {
+    moves.reading.method is not none
+      and if moves.second.counts > 0 {
+        moves.reading.speed > 0.0
+      } else {
+        moves.reading.speed < 0.0
+      }
+  } else {
+    true
+  }
+}
+
+// Starting from any state, passes in two samples, each followed by any inputs. Returns none unless
+// those two are the only pulses.
+pub fn move_on_lines(
+  edit encoder: QuadratureEncoder,
+  first: (Duration, Lines),
+  between: [LinesInput],
+  second: (Duration, Lines),
+  after: [LinesInput],
+  now: Duration,
+) -> TwoMoves? {
+  claim if result is some(moves) { is_never_against(moves, old encoder.tracker.settings) }
+  claim if result is some(moves) { shows_movement(moves, old encoder.tracker.settings) }
+
+  first_move = try step_lines(edit encoder, first.0, first.1)
+  _ = try wait_on_lines(edit encoder, between, now, now)
+  second_move = try step_lines(edit encoder, second.0, second.1)
+  reading = try wait_on_lines(edit encoder, after, now, now)
+  read_at = max(now, encoder.tracker.sampled_at)
+  TwoMoves { first: first_move, second: second_move, reading, read_at, quiet_until: read_at }
+}
+
+fn step_lines(edit encoder: QuadratureEncoder, time: Duration, lines: Lines) -> Move? {
+  since = encoder.tracker.sampled_at
+  counts = try (encoder.update(time, lines) catch _ { none })
+  if counts == 0 { none } else { Move { since, time, counts } }
+}
+
+// The same holds for a counter, which only knows of a silence up to its latest snapshot.
+pub fn move_on_counter(
+  edit encoder: CounterEncoder,
+  first: (Duration, Int),
+  between: [CounterInput],
+  second: (Duration, Int),
+  after: [CounterInput],
+  now: Duration,
+) -> TwoMoves? {
+  claim if result is some(moves) { is_never_against(moves, old encoder.tracker.settings) }
+  claim if result is some(moves) { shows_movement(moves, old encoder.tracker.settings) }
+
+  first_move = try step_counter(edit encoder, first.0, first.1)
+  _ = try wait_on_counter(edit encoder, between, now, now)
+  second_move = try step_counter(edit encoder, second.0, second.1)
+  reading = try wait_on_counter(edit encoder, after, now, now)
+  quiet_until = encoder.tracker.sampled_at
+  TwoMoves {
+    first: first_move,
+    second: second_move,
+    reading,
+    read_at: max(now, quiet_until),
+    quiet_until,
+  }
+}
+
+fn step_counter(edit encoder: CounterEncoder, time: Duration, count: Int) -> Move? {
+  since = encoder.tracker.sampled_at
+  counts = try (encoder.update(time, count) catch _ { none })
+  if counts == 0 { none } else { Move { since, time, counts } }
+}
