@@ -89,6 +89,7 @@ fn Spacing.width(self, gap: Int) -> F64 {
 // stop.
 fn distance_of(marks: Int, from: Shift, to: Shift) -> F64 {
   claim result >= min_distance
+  claim if from == 0.0 and to == 0.0 and marks != 0 { identical(result, F64(marks).abs()) }
 
   prove -1e58 <= to - from <= 1e58
   max((F64(marks) + (to - from)).abs(), min_distance)

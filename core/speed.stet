@@ -76,7 +76,7 @@ pub fn Speedometer.speed(self, now: Duration, quiet_until: Duration, settings: S
     size = current.speed_after(quiet_until - current.reached_at, settings)
     (result > 0.0) == (size > 0.0 and current.heading is :forward)
       and (result < 0.0) == (size > 0.0 and current.heading is :backward)
-      and (result == 0.0) == (size == 0.0)
+      and result.abs() == size
   } else {
     result == 0.0
   }
@@ -123,6 +123,10 @@ fn Run.advance(edit self, pulse: Pulse, stride: Stride, settings: Settings) {
   claim @is_sound(pulse.time) and @reached_at == pulse.time and not @is_behind_mark
   claim @heading == old @heading
   claim if pulse.time > old @crossed_at { @estimate > 0.0 }
+  claim if identical(old self, Run.new(@heading, old @reached_at))
+      and pulse.time > old @reached_at {
+    identical(@estimate, stride.distance / (pulse.time - old @reached_at).float_seconds())
+  }
 
   @catch_up(pulse.quiet_until - @reached_at, settings)
   @reached_at = pulse.time
@@ -130,6 +134,10 @@ fn Run.advance(edit self, pulse: Pulse, stride: Stride, settings: Settings) {
   @is_behind_mark = false
   @next_gap = stride.next_gap
   prove @pending_distance + stride.distance >= min_distance
+  prove if @pending_distance == 0.0 {
+    identical(@pending_distance + stride.distance, stride.distance)
+  }
+
   @pending_distance += stride.distance
 
   elapsed = pulse.time - @pending_since
@@ -168,12 +176,14 @@ fn blend(estimate: Magnitude, memory: Duration, distance: Magnitude, elapsed: In
 
   claim result >= 0.0
   claim if distance >= min_distance { result > 0.0 }
+  claim if memory == 0s and distance > 0.0 { identical(result, distance / elapsed.float_seconds()) }
 
   // The type allows an infinite estimate, and that times zero would be NaN.
   remembered = if memory > 0s { estimate * memory.float_seconds() } else { 0.0 }
   prove if memory > 0s { 1e-7 <= memory.float_seconds() <= 1e13 }
   prove remembered >= 0.0
   prove if distance >= min_distance { remembered + distance >= min_distance }
+  prove if memory == 0s and distance > 0.0 { identical(remembered + distance, distance) }
   prove 1e-7 <= (memory + elapsed).float_seconds() <= 1e13
   (remembered + distance) / (memory + elapsed).float_seconds()
 }

@@ -99,3 +99,43 @@ fn step_counter(edit encoder: CounterEncoder, time: Duration, count: Int) -> Mov
   counts = try (encoder.update(time, count) catch _ { none })
   if counts == 0 { none } else { Move { since, time, counts } }
 }
+
+// A new encoder's first speed is exactly the counts over the time that they took, whatever its
+// settings. On the lines, that's timed from the first count to the second.
+pub fn first_speed_on_lines(
+  settings: Settings,
+  start: Sample,
+  way: Int,
+  first: Duration,
+  second: Duration,
+) -> F64 {
+  proved require way is -1 | 1, start.time <= first < second, second - first < settings.stop_timeout
+
+  claim succeeds and is_speed_of(result, way, second - first)
+
+  var encoder = QuadratureEncoder.new(settings, start.time, lines_at(start.shaft))
+  encoder.update(first, lines_at(start.shaft + way))
+  encoder.update(second, lines_at(start.shaft + 2 * way))
+  encoder.reading(second).speed
+}
+
+pub fn first_speed_on_counter(
+  settings: Settings,
+  modulus: Modulus,
+  from: Sample,
+  to: Sample,
+) -> F64 {
+  proved require from.time < to.time, 2 <= (to.shaft - from.shaft).abs()
+  proved require -modulus < 2 * (to.shaft - from.shaft) < modulus
+
+  claim succeeds and is_speed_of(result, to.shaft - from.shaft, to.time - from.time)
+
+  var encoder = CounterEncoder.new(settings, modulus, from.time, from.shaft.floor_mod(modulus))
+  proof wrapping.finds_short_moves(from.shaft, to.shaft, modulus)
+  encoder.update(to.time, to.shaft.floor_mod(modulus))
+  encoder.reading(to.time).speed
+}
+
+spec fn is_speed_of(speed: F64, counts: Int, time: Duration) -> Bool {
+  speed.abs() == F64(counts).abs() / time.float_seconds() and (speed > 0.0) == (counts > 0)
+}
