@@ -3,6 +3,9 @@
 ## Open questions
 - Should the once-per-turn pulse also correct the position? SPEC.md only says that it exposes lost
   counts, so they're reported beside the position, which is left as it was counted.
+- Should a counter's lone count give a speed if its snapshots are `stop_timeout` or more apart? The
+  reading has gone to zero by then (rule 4), so it's taken as the first count after a stop, and gives
+  none. Timing it from the snapshot before would also give a small speed after a real stop.
 
 ## Rules that must always hold
 1. Valid steps forward and back cancel exactly, however often a counter wraps.

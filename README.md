@@ -58,6 +58,12 @@ Take snapshots often enough that the counter moves by less than half its range b
 longer move looks like a shorter one the other way. Counts run from 0 to `modulus - 1`, so pass
 `count.floor_mod(modulus)` for a signed counter, and the low 32 bits of a 64-bit one.
 
+Keep `stop_timeout` at least as long as the time between snapshots plus the time that one count takes
+at the slowest speed that you need. Otherwise the shaft can seem to stop between two snapshots, and a
+lone count after that gives no speed. With the default of 1s, a counter that starts at 0 and is read
+once a second as 2, 3, 5, 7, 8, 10 has speeds of 2, 0, 2, 2, 0, 2. With `stop_timeout: 2s`, they're
+about 2, 1, 2, 2, 1, 2, and a longer `smoothing` evens those out.
+
 demo/main.stet follows a simulated wheel as it creeps, races, slips, stops and backs up. Build it
 with `stet build demo/main.stet -o tmp/demo`, and run `tmp/demo`.
 
@@ -80,7 +86,7 @@ range away, or a total would overflow.
 | Setting | Default | |
 |-|-|-|
 | `counts_per_turn` | | With two lines, four times the pulses that one line gives in a turn. |
-| `stop_timeout` | `1s` | The speed is zero after this long with no pulse. |
+| `stop_timeout` | `1s` | The speed is zero after this long with no pulse. For a counter, allow for the time between snapshots too. |
 | `window` | `10ms` | How long fast pulses are counted for, and how long bounce is ridden out. |
 | `smoothing` | `20ms` | The speed filter's time constant, or `0s` for none. For a counter, use several times the time between snapshots. |
 | `index_tolerance` | `0` | How many counts apart two index pulses can be with nothing lost. Use the index's width if it's over one count, and at least 1 if it can race with a count. |

@@ -83,6 +83,7 @@ pub fn QuadratureEncoder.spacing(self) -> List<F64>? { @tracker.spacing.widths()
 
 // Follows an encoder by snapshots of a counter that runs from 0 to `modulus - 1` and wraps around.
 // Take them often enough that it moves by less than half of that range from one to the next.
+// For an unbroken speed, `stop_timeout` has to cover the time between them plus that of one count.
 pub type CounterEncoder {
   internal readonly modulus: Modulus,
   internal readonly count: Int,

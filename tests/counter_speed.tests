@@ -119,3 +119,33 @@ test "whatever came before, steady snapshots settle on the true speed" (
   for _ in 0..250 { rig.jump(counts, after: 4ms) }
   expect rig.reading().speed.is_near(250.0 * F64(counts), 1e-6)
 }
+
+// The speeds of a counter that's read once a second, and moves by about 1.7 counts each time.
+fn speeds_read_each_second(stop_timeout: Duration) -> List<F64> {
+  var rig = CounterRig.new(Settings { ..settings, stop_timeout, smoothing: 0s })
+  [2, 1, 2, 2, 1, 2].map(counts => {
+    rig.jump(counts, after: 1s)
+    rig.reading().speed
+  })
+}
+
+test "a lone count is the first after a stop, unless the timeout is longer than the wait for it" {
+  expect speeds_read_each_second(stop_timeout: 1s) == [2.0, 0.0, 2.0, 2.0, 0.0, 2.0]
+  expect speeds_read_each_second(stop_timeout: 2s) == [2.0, 1.0, 2.0, 2.0, 1.0, 2.0]
+}
+
+type Millis = Int where 1 <= it <= 3000
+
+test "a steady shaft never reads as stopped if the timeout covers a count and a snapshot" (
+  per_count: Millis,
+  per_snapshot: Millis,
+  is_forward: Bool,
+) {
+  way = if is_forward { 1 } else { -1 }
+  interval = per_snapshot * 1ms
+  var rig = CounterRig.new(Settings { ..settings, stop_timeout: per_count * 1ms + interval })
+  for snapshot in 1..=10 * (per_count / per_snapshot + 1) {
+    rig.jump(way * (snapshot * per_snapshot / per_count) - rig.shaft, after: interval)
+    if rig.shaft.abs() >= 2 { expect rig.reading(after: interval).speed.sign() == F64(way) }
+  }
+}
