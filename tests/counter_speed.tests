@@ -56,6 +56,21 @@ test "a change of speed is followed with the smoothing's time constant" {
   expect rig.reading().speed.is_near(2000.0 - 1000.0 * (-1.0).exp(), 5.0)
 }
 
+test "a long wait between snapshots isn't taken for a silence" {
+  var rig = CounterRig.new(Settings { ..settings, smoothing: 1s })
+  for _ in 0..20 {
+    rig.jump(500, after: 250ms)
+    expect rig.reading().speed == 2000.0
+  }
+}
+
+test "a counter that has rocked on a mark past the timeout is timed from its last crossing" {
+  var rig = CounterRig.new(settings)
+  for counts in [10, -1, 1] { rig.jump(counts, after: 400ms) }
+  rig.jump(1, after: 250ms)
+  expect rig.reading().speed == 4.0
+}
+
 test "a snapshot that's an error adds nothing to the speed" {
   var rig = CounterRig.new(Settings { ..settings, smoothing: 0s })
   rig.jump(10, after: 125ms)

@@ -74,6 +74,12 @@ test "coasting down by 4% a turn isn't taken for spacing" {
   expect is_spaced_as(rig.encoder.spacing(), [1.0; 8], tolerance: 0.001)
 }
 
+test "a steady change of pace is taken out exactly" {
+  var rig = Rig.new(Settings { counts_per_turn: 4 })
+  for count in 0..9 { rig.turn(1, 100ms + count * 1ms) }
+  expect is_spaced_as(rig.encoder.spacing(), [1.0; 4])
+}
+
 test "nothing is learned from an unsteady hand" {
   var rig = Rig.new(settings), rng = random.new(1)
   for _ in 0..800 { rig.turn(1, 10ms + rng.below(20_000) * 1us) }

@@ -80,6 +80,26 @@ test "a shaft that vibrates on a mark has stopped, and starts afresh when it mov
   expect rig.reading().speed == 8.0
 }
 
+test "vibration doesn't keep the old speed alive for the next pulse" {
+  var rig = Rig.new(settings)
+  rig.turn(1000, 100us)
+  for _ in 0..249 {
+    rig.turn(-1, 1ms)
+    rig.turn(1, 1ms)
+  }
+
+  rig.turn(1, 2ms)
+  expect rig.reading().speed.is_near(2.0, 0.1)
+}
+
+test "a step back is ridden out for a window, and no longer" {
+  var rig = Rig.new(settings)
+  rig.turn(2, 125ms)
+  rig.turn(-1, 1ms)
+  expect rig.reading(after: 9ms).speed == 8.0
+  expect rig.reading(after: 9ms + 1us).speed == 0.0
+}
+
 test "a counter's speed is known from its first snapshot, and held until the timeout" {
   var encoder = CounterEncoder.new(settings, 256, 0s, 250)
   encoder.update(125ms, 44)
