@@ -129,11 +129,9 @@ fn Spacing.learn(edit self, times: [F64], end: Crossing) {
   for passed, time in times {
     // A float this large is no longer changed by what's added to it.
     invariant -1e56 <= seen_shift <= 1e56
-    invariant @shifts.size == times.size
 
     edit shift = @shifts[(end.mark + sign * passed).floor_mod(times.size)]
     shift = averaged(shift, seen_shift, @learned_turns)
-    prove -1e38 <= F64(sign) * (time / mean - 1.0) <= 1e38
     seen_shift += F64(sign) * (time / mean - 1.0)
   }
 }

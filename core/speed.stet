@@ -134,10 +134,6 @@ fn Run.advance(edit self, pulse: Pulse, stride: Stride, settings: Settings) {
   @is_behind_mark = false
   @next_gap = stride.next_gap
   prove @pending_distance + stride.distance >= min_distance
-  prove if @pending_distance == 0.0 {
-    identical(@pending_distance + stride.distance, stride.distance)
-  }
-
   @pending_distance += stride.distance
 
   elapsed = pulse.time - @pending_since

@@ -32,7 +32,6 @@ pub fn mean_of(times: [F64]) -> F64 {
     total += time
   }
 
-  prove 1.0 <= F64(times.size) <= 3e14
   total / F64(times.size)
 }
 

@@ -102,7 +102,6 @@ pub fn index_on_counter(
   first = pulse_on_counter(edit encoder, first_latched, now)
   spec anchor = first.before.position + first.offset
   for input in inputs {
-    invariant encoder.tracker.settings == settings
     invariant encoder.tracker.index.is_anchored_at(anchor, settings)
 
     match input {

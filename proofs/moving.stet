@@ -114,9 +114,17 @@ pub fn first_speed_on_lines(
   claim succeeds and is_speed_of(result, way, second - first)
 
   var encoder = QuadratureEncoder.new(settings, start.time, lines_at(start.shaft))
-  encoder.update(first, lines_at(start.shaft + way))
-  encoder.update(second, lines_at(start.shaft + 2 * way))
-  encoder.reading(second).speed
+  moves = [
+    encoder.update(first, lines_at(start.shaft + way)),
+    encoder.update(second, lines_at(start.shaft + 2 * way)),
+  ]
+
+  // These steps keep the search short.
+  prove moves[0] == way and moves[1] == way
+  speed = encoder.reading(second).speed
+  prove F64(way).abs() == 1.0
+  prove speed.abs() == 1.0 / (second - first).float_seconds()
+  speed
 }
 
 pub fn first_speed_on_counter(
