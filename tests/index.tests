@@ -84,3 +84,20 @@ test "a turn can have as many counts as an Int holds" {
   rig.turn(2, 1ms)
   expect rig.encoder.index_pulse() == -2
 }
+
+test "an index whose position wouldn't fit is refused" {
+  third = Int.max_value() / 3
+  var encoder = CounterEncoder.new(settings, 3 * third, 0s, 0)
+  for count in [third, 2 * third, 0] { encoder.update(1ms, count) }
+  expect encoder.index_pulse(third) fails :overflow
+}
+
+test "lost counts that wouldn't fit are refused and not wrapped" {
+  // The counter seems to slip back by a third of a turn before each pulse.
+  third = Int.max_value() / 3
+  var encoder = CounterEncoder.new(Settings { counts_per_turn: 3 * third }, 3 * third, 0s, 0)
+  for count in [0, 2 * third, third, 0] { encoder.index_pulse(count) }
+
+  expect encoder.index_pulse(2 * third) fails :overflow
+  expect encoder.reading(0s).lost_counts == 3 * third and encoder.reading(0s).index_mismatches == 3
+}

@@ -1,0 +1,32 @@
+// A claim that begins with an `if` would hold of a function that always failed or returned none.
+// These show that each history really is followed to its end.
+
+const options = Settings { counts_per_turn: 8 }
+
+test "a wait on either encoder ends in a reading" {
+  var lines = QuadratureEncoder.new(options, 0s, lines_at(0))
+  expect wait_on_lines(edit lines, [:sample(1s, lines_at(2)), :index], 0s, 2s)?.errors == 1
+
+  var counter = CounterEncoder.new(options, 256, 0s, 0)
+  expect wait_on_counter(edit counter, [:sample(1s, 128), :index(-1)], 0s, 2s)?.errors == 1
+}
+
+test "two moves on either encoder end in a speed" {
+  var lines = QuadratureEncoder.new(options, 0s, lines_at(0))
+  on_lines = move_on_lines(edit lines, (0s, lines_at(-1)), [:index], (250ms, lines_at(-2)), [], 0s)
+  expect on_lines is some(moves) and moves.second.counts == -1 and moves.reading.speed == -4.0
+
+  var counter = CounterEncoder.new(options, 256, 0s, 0)
+  on_counter = move_on_counter(edit counter, (0s, 1), [], (250ms, 6), [:sample(500ms, 6)], 0s)
+  expect on_counter is some(moves) and moves.second.counts == 5 and moves.reading.speed == 8.0
+}
+
+test "two index pulses on either encoder end in a loss" {
+  steps = List.filled_by(5, step => LinesInput.sample(0s, lines_at(step + 2)))
+  (_, on_lines) = index_on_lines(options, 0s, lines_at(0), [(0s, lines_at(1))], steps, 1, 0s)
+  expect on_lines.before.position == 6 and on_lines.reported == 3
+
+  (_, on_counter) =
+    index_on_counter(options, 256, 0s, 0, [(0s, 3)], 2, [:sample(0s, 20)], 19, 2, 0s)
+  expect on_counter.offset == -1 and on_counter.reported == -1
+}
