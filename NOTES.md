@@ -15,6 +15,9 @@
 5. Lost counts show at the next once-per-turn pulse, and none are reported if none were lost.
 6. Learning the spacing of the marks never changes the position.
 7. Input that's refused changes nothing.
+8. The speed is never against the way that the shaft is going, apart from bounce within a `window`.
+   It isn't zero while counts keep being seen in one direction, less than the timeout apart.
+9. No input causes a panic.
 
 ## Other rules
 - Samples may share a timestamp. One that's older than the sample before it is refused.

@@ -107,7 +107,7 @@ count in a turn, and goes through them in the call that completes a turn.
 
 ## What's proved
 
-For both kinds of encoder:
+For both kinds of encoder, with any settings:
 
 - If no sample skips too far, the position is exactly how far the shaft is from where it began,
   with no errors, whatever path it took. So steps forward and back cancel, and neither a wrap nor
@@ -115,11 +115,30 @@ For both kinds of encoder:
 - An impossible transition adds one error, and leaves the position and the direction alone.
 - While no pulse arrives, the speed never rises or changes sign, whatever else is passed in. It's
   zero from the stopping timeout on.
-- A sample is only refused for the reasons above, and a call that's refused changes nothing.
+- From the second move on, the speed is never against the latest one, unless that's one count back
+  over the mark just crossed, which may be bounce. That ends once no pulse has come for over a
+  `window`, which a counter only knows from a later snapshot.
+- Once a move goes the same way as the one before, later than it and within the timeout, the speed
+  has its sign and isn't zero until the next pulse or the timeout. So it is after a snapshot that
+  moves by several counts, and is later than the one before.
+- A new encoder's first speed is exactly its counts over their time. That's for its first two counts
+  on the lines, if they go the same way within the timeout, or a first snapshot of several counts.
+- At an index pulse, say that `position` plus `lost_counts` is off by under half a turn, counting
+  from the first index pulse. Then `index_pulse` returns exactly that error, or 0 if it's within the
+  tolerance, whatever was passed in before. So it reports none if none were lost. What it returns is
+  added to `lost_counts`, and counted in `index_mismatches` unless it's 0.
+- A sample is only refused for the reasons above. So is an index pulse, except that the proof allows
+  for a refusal once `lost_counts` is within half a turn of overflowing. A call that's refused
+  changes nothing.
+- No call panics, short of running out of memory, and the speed is never NaN. Some indexes and ranges
+  are still checked at run time, but they're proved never to fail.
 
-The index check reports exactly the counts lost since the last index pulse, if that's under half a
-turn, and so none if none were lost. With a tolerance, that's proved for the first two pulses, for a
-loss that's over it. Passing it the right position and adding up its reports are only tested.
+These are only tested, on simulated signals and no real hardware:
 
-The value of the speed, its smoothness, the choice of method and the learned spacing are only
-tested, on simulated signals. So is the absence of panics: a few ranges are checked at run time.
+- The value of the speed after the first, that it's finite, its smoothness, how fast it fades, and
+  the choice of method.
+- That bounce adds no speed, and doesn't put off the timeout.
+- The learned spacing: which turns it comes from, how they're averaged, how it corrects the speed,
+  and when it's forgotten.
+- A loss of exactly half a turn.
+- That a counter's speed is unbroken if `stop_timeout` is as long as this page asks.
