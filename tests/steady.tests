@@ -1,6 +1,7 @@
 // A shaft that turns steadily has to read as its true speed, however unevenly its pulses come.
+import random
 import tachometer { Settings }
-import ./signals { Rig }
+import ./signals { CounterRig, Rig }
 
 test "a clock that ticks more slowly than the window doesn't lower the speed" {
   var rig = Rig.new(Settings { counts_per_turn: 96, resolution: 20ms })
@@ -11,4 +12,47 @@ test "a clock that ticks more slowly than the window doesn't lower the speed" {
 
   expect rig.reading().speed.is_near(1500.0, 1e-6)
   expect rig.reading(after: 20ms).speed.is_near(1500.0, 1e-6)
+}
+
+// The ways in which a timestamp can be off by up to the resolution.
+type Stamping = by_ticks | late_at_random
+
+type ResolutionMs = Int where 1 <= it <= 40
+
+// The time for one count, from 256us to 65ms. Generated numbers alone would mostly be slow.
+data Gap { bits: Int where 8 <= it <= 16 }
+
+fn Gap.time(self) -> Duration { (1 << @bits) * 1us }
+
+test "timestamps that are within the resolution give the true speed, just before a pulse or after" (
+  stamping: Stamping,
+  resolution_ms: ResolutionMs,
+  gap: Gap,
+  is_forward: Bool,
+) {
+  way = if is_forward { 1 } else { -1 }
+  resolution = resolution_ms * 1ms
+  per_count = gap.time()
+  smoothing = 40 * max(resolution, per_count)
+  settings = Settings { counts_per_turn: 4096, resolution, smoothing }
+  speed = F64(way) / per_count.float_seconds()
+
+  var lines = Rig.new(settings), counter = CounterRig.new(settings), rng = random.new(1)
+  for count in 1..2 * smoothing / per_count {
+    time = count * per_count
+    stamp = match stamping {
+      :by_ticks => time - time % resolution
+      :late_at_random => time + rng.below(resolution.micros() + 1) * 1us
+    }
+
+    wait = max(stamp - lines.now, 0s)
+    for (counts, after) in [(0, wait), (way, 0s)] {
+      lines.jump(counts, after)
+      counter.jump(counts, after)
+      if time < smoothing { continue }
+
+      expect (lines.reading().speed / speed).is_near(1.0, 0.05)
+      expect (counter.reading().speed / speed).is_near(1.0, 0.05)
+    }
+  }
 }
