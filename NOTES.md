@@ -25,6 +25,7 @@
 - The first count after a stop gives no speed, since there's nothing to time it from.
 - Crossing one mark back and forth isn't progress, and doesn't put off the stopping timeout. If the
   shaft is still behind that mark a `window` after reaching it, the speed is zero.
+- No pulse is overdue until a `window` after the last one, or twice the `resolution` if that's longer.
 - An impossible transition isn't a pulse. The speed is that of the counted travel, so it reads low
   while counts are being lost.
 - A loss is only known up to whole turns, so the smallest that fits is reported, and exactly half a

@@ -91,7 +91,7 @@ range away, or a total would overflow.
 | `smoothing` | `20ms` | The speed filter's time constant, or `0s` for none. For a counter, use several times the time between snapshots. |
 | `index_tolerance` | `0` | How many counts apart two index pulses can be with nothing lost. Use the index's width if it's over one count, and at least 1 if it can race with a count. |
 | `learns_spacing` | `true` | Turn it off if the speed really varies alike in every turn, as a crank's does. |
-| `resolution` | `1us` | How far off a timestamp can be. If you poll the lines, give the time between polls. |
+| `resolution` | `1us` | How far off a timestamp can be, such as the clock's tick. If you poll the lines, give the time between polls. |
 
 ## How the speed is found
 

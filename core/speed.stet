@@ -155,7 +155,7 @@ fn Run.advance(edit self, pulse: Pulse, stride: Stride, settings: Settings) {
 // bring the old speed back. For the same reason, it drops a window that the halt cut short.
 fn Run.catch_up(edit self, silence: Duration, settings: Settings) {
   @estimate = @speed_after(silence, settings)
-  if silence > settings.window and @pending_since < @reached_at { @clear_pending() }
+  if silence > hold_time(settings) and @pending_since < @reached_at { @clear_pending() }
 }
 
 // Blends the pending travel into the estimate. Weighing by time, and not by pulse, keeps short
@@ -206,10 +206,15 @@ fn Run.speed_after(self, silence: Duration, settings: Settings) -> F64 {
   claim 0.0 <= result <= @estimate
   claim if @estimate > 0.0 and not @is_behind_mark { result > 0.0 }
 
-  if silence <= settings.window { return @estimate }
-  if @is_behind_mark { return 0.0 }
+  if @is_behind_mark and silence > settings.window { return 0.0 }
+  if silence <= hold_time(settings) { return @estimate }
   min(@estimate, speed_limit(@next_gap, silence))
 }
+
+// The longest silence that's no sign of slowing down. Timestamps can make a gap seem longer by the
+// resolution. That stays within this time if the gap is the shorter of the two, and otherwise
+// within `overdue_gaps`.
+fn hold_time(settings: Settings) -> Duration { max(settings.window, 2 * settings.resolution) }
 
 fn speed_limit(gap: Distance, silence: Interval) -> F64 {
   claim result > 0.0

@@ -118,3 +118,13 @@ test "snapshots that are further apart than the timeout still give a speed" {
     expect encoder.reading(snapshot * 4s).speed == 5.0
   }
 }
+
+test "a coarse clock puts off the fade for two ticks, but not the end of a step back" {
+  var rig = Rig.new(Settings { ..settings, resolution: 20ms })
+  rig.turn(2, 1ms)
+  expect rig.reading(after: 40ms).speed == 1000.0
+  expect rig.reading(after: 40ms + 1us).speed < 50.0
+
+  rig.turn(-1, 10ms + 1us)
+  expect rig.reading().speed == 0.0
+}
