@@ -56,3 +56,13 @@ test "timestamps that are within the resolution give the true speed, just before
     }
   }
 }
+
+test "a crank with two teeth missing reads its true speed, however long the smoothing" {
+  var rig = Rig.new(Settings { counts_per_turn: 58, smoothing: 1s, learns_spacing: false })
+  for _ in 0..30 {
+    rig.turn(1, 15ms)
+    rig.turn(57, 5ms)
+  }
+
+  expect rig.reading().speed.is_near(58.0 / 0.3, 2.0)
+}
