@@ -99,6 +99,9 @@ range away, or a total would overflow.
   back. A window starts and ends on a pulse, so no fraction of a count is lost.
 - Once a pulse is overdue, the speed is at most two gaps in the time since the last one, so it fades
   until the timeout. Bounce or vibration over one mark adds no speed.
+- So until it's learned, a gap of over twice the average makes the speed dip, as with missing teeth
+  or a knob's detents. It comes back with the quicker pulses after the gap. For no dip, make `window`
+  longer than such a gap takes.
 - Spacing is learned from two steady turns in a row, and from then on corrects the speed at any pace
   and in both directions. It's learned afresh after an error or a misplaced index.
 

@@ -32,9 +32,11 @@ type Run {
   // The travel that hasn't been measured yet, and when it began.
   pending_since: Duration,
   pending_distance: Magnitude = 0.0,
-  // In counts a second.
+  // The travel over its time, smoothed, in counts a second.
+  average: Magnitude = 0.0,
+  // The speed to report. It's the average, unless a silence has lowered it.
   estimate: Magnitude = 0.0,
-  // The length of time that the estimate stands for, which is its weight against a new measurement.
+  // The length of time that those two stand for, which is their weight against a new measurement.
   memory: Duration where it >= 0s = 0s,
   method: Method = :timing,
 }
@@ -152,18 +154,27 @@ fn Run.advance(edit self, pulse: Pulse, stride: Stride, settings: Settings) {
 }
 
 // Goes on from the speed that a silence has left, so that a lone pulse after a sudden halt doesn't
-// bring the old speed back. For the same reason, it drops a window that the halt cut short.
+// bring the old speed back. For the same reason, a window that the halt cut short is measured
+// first.
 fn Run.catch_up(edit self, silence: Duration, settings: Settings) {
+  cut_short = @reached_at - @pending_since
+  if silence > hold_time(settings) and cut_short > 0s { @measure(cut_short, settings) }
   @estimate = @speed_after(silence, settings)
-  if silence > hold_time(settings) and @pending_since < @reached_at { @clear_pending() }
 }
 
 // Blends the pending travel into the estimate. Weighing by time, and not by pulse, keeps short
 // intervals from pulling the average up.
 fn Run.measure(edit self, elapsed: Interval, settings: Settings) {
-  @estimate = blend(@estimate, @memory, @pending_distance, elapsed)
+  @average = blend(@average, @memory, @pending_distance, elapsed)
+
+  // A silence may only have been a wide gap. So what it took off the estimate is given back, as
+  // far as the latest pulses bear that out.
+  latest = @pending_distance / elapsed.float_seconds()
+  @estimate = max(blend(@estimate, @memory, @pending_distance, elapsed), min(latest, @average))
+
   @memory = min(@memory + elapsed, settings.smoothing)
-  @clear_pending()
+  @pending_since = @reached_at
+  @pending_distance = 0.0
 }
 
 // The average speed over `memory` at the estimate, and then `elapsed` in which to go the distance.
@@ -182,11 +193,6 @@ fn blend(estimate: Magnitude, memory: Duration, distance: Magnitude, elapsed: In
   prove if memory == 0s and distance > 0.0 { identical(remembered + distance, distance) }
   prove 1e-7 <= (memory + elapsed).float_seconds() <= 1e13
   (remembered + distance) / (memory + elapsed).float_seconds()
-}
-
-fn Run.clear_pending(edit self) {
-  @pending_since = @reached_at
-  @pending_distance = 0.0
 }
 
 fn next_method(method: Method, counts_in_window: F64) -> Method {

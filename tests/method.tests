@@ -97,3 +97,13 @@ test "a slow counter that's seldom read is counted" {
   encoder.update(500ms, 20)
   expect encoder.reading(500ms).method == :counting
 }
+
+test "a shaft that has really slowed doesn't get its old speed back, however long the smoothing" {
+  var rig = Rig.new(Settings { ..settings, smoothing: 1s })
+  rig.turn(each(1000..1010), 1ms)
+  for _ in 0..50 {
+    before = rig.reading(after: 100ms).speed
+    rig.turn(1, 100ms)
+    expect 10.0 <= rig.reading().speed <= before <= 20.0
+  }
+}
