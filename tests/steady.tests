@@ -110,3 +110,12 @@ test "a knob with detents has no dip if the window covers a detent" {
     if detent >= 50 { expect rig.reading(after: 88ms).speed.is_near(40.0, 2.0) }
   }
 }
+
+test "a flow meter that's read once a second doesn't read as stopped while it runs" {
+  var rig = CounterRig.new(Settings { counts_per_turn: 10 })
+  rig.jump(1, after: 1s)
+  for counts in [1, 1, 1, 2, 1, 1, 1, 1, 2] {
+    rig.jump(counts, after: 1s)
+    expect rig.reading().speed == F64(counts)
+  }
+}
