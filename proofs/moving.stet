@@ -1,7 +1,8 @@
 // What the speed is while pulses do arrive, in terms of the calls that a user makes.
 part of proved
 
-// A sample that moved by some counts, and the time of the sample before it.
+// A sample that moved by some counts, and the last time at which the old position is known to have
+// held. That's the sample's own time on the lines, and the snapshot before it on a counter.
 pub data Move { since: Duration, time: Duration, counts: Int }
 
 // Two pulses in a row, and then a reading before the next.
@@ -23,11 +24,12 @@ spec fn is_never_against(moves: TwoMoves, settings: Settings) -> Bool {
     or if moves.second.counts > 0 { moves.reading.speed >= 0.0 } else { moves.reading.speed <= 0.0 }
 }
 
-// A move can be timed if it goes on the same way within the timeout, or has several counts. From
-// then until the timeout, the speed has its sign and isn't zero.
+// A move can be timed if it goes on the same way and the shaft wasn't seen to stop before it, or if
+// it has several counts. From then until the timeout, the speed has its sign and isn't zero.
 spec fn shows_movement(moves: TwoMoves, settings: Settings) -> Bool {
   goes_on = moves.second.counts.sign() == moves.first.counts.sign()
-    and 0s < moves.second.time - moves.first.time < settings.stop_timeout
+    and moves.first.time < moves.second.time
+    and moves.second.since - moves.first.time < settings.stop_timeout
   has_several = moves.second.counts.abs() > 1 and moves.second.since < moves.second.time
   if (goes_on or has_several) and moves.read_at - moves.second.time < settings.stop_timeout {
     moves.reading.method is not none
@@ -63,9 +65,8 @@ pub fn move_on_lines(
 }
 
 fn step_lines(edit encoder: QuadratureEncoder, time: Duration, lines: Lines) -> Move? {
-  since = encoder.tracker.sampled_at
   counts = try (encoder.update(time, lines) catch _ { none })
-  if counts == 0 { none } else { Move { since, time, counts } }
+  if counts == 0 { none } else { Move { since: time, time, counts } }
 }
 
 // The same holds for a counter, which only knows of a silence up to its latest snapshot.
