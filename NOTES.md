@@ -3,9 +3,6 @@
 ## Open questions
 - Should the once-per-turn pulse also correct the position? SPEC.md only says that it exposes lost
   counts, so they're reported beside the position, which is left as it was counted.
-- Should a counter's lone count give a speed if its snapshots are `stop_timeout` or more apart? The
-  reading has gone to zero by then (rule 4), so it's taken as the first count after a stop, and gives
-  none. Timing it from the snapshot before would also give a small speed after a real stop.
 
 ## Rules that must always hold
 1. Valid steps forward and back cancel exactly, however often a counter wraps.
@@ -16,13 +13,14 @@
 6. Learning the spacing of the marks never changes the position.
 7. Input that's refused changes nothing.
 8. The speed is never against the way that the shaft is going, apart from bounce within a `window`.
-   It isn't zero while counts keep being seen in one direction, less than the timeout apart.
+   It isn't zero after a count that goes on the same way, unless the shaft was seen to stop first.
 9. No input causes a panic.
 
 ## Other rules
 - Samples may share a timestamp. One that's older than the sample before it is refused.
 - A reading for a time before the latest sample is the reading as of that sample.
-- The first count after a stop gives no speed, since there's nothing to time it from.
+- The first count after a stop gives no speed, since there's nothing to time it from. A counter has
+  only been seen to stop once a snapshot shows no change a whole timeout after its last count.
 - Crossing one mark back and forth isn't progress, and doesn't put off the stopping timeout. If the
   shaft is still behind that mark a `window` after reaching it, the speed is zero.
 - No pulse is overdue until a `window` after the last one, or twice the `resolution` if that's longer.

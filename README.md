@@ -59,10 +59,10 @@ longer move looks like a shorter one the other way. Counts run from 0 to `modulu
 `count.floor_mod(modulus)` for a signed counter, and the low 32 bits of a 64-bit one.
 
 Keep `stop_timeout` at least as long as the time between snapshots plus the time that one count takes
-at the slowest speed that you need. Otherwise the shaft can seem to stop between two snapshots, and a
-lone count after that gives no speed. With the default of 1s, a counter that starts at 0 and is read
-once a second as 2, 3, 5, 7, 8, 10 has speeds of 2, 0, 2, 2, 0, 2. With `stop_timeout: 2s`, they're
-about 2, 1, 2, 2, 1, 2, and a longer `smoothing` evens those out.
+at the slowest speed that you need. Otherwise the speed can drop to zero between two snapshots, and
+the smoothing then starts afresh. With the default of 1s, a counter that starts at 0 and is read once
+a second as 2, 3, 5, 7, 8, 10 has speeds of 2, 1, 2, 2, 1, 2, whatever the `smoothing`. With
+`stop_timeout: 2s`, a longer `smoothing` evens those out.
 
 demo/main.stet follows a simulated wheel as it creeps, races, slips, stops and backs up. Build it
 with `stet build demo/main.stet -o tmp/demo`, and run `tmp/demo`.
@@ -121,9 +121,10 @@ For both kinds of encoder, with any settings:
 - From the second move on, the speed is never against the latest one, unless that's one count back
   over the mark just crossed, which may be bounce. That ends once no pulse has come for over a
   `window`, which a counter only knows from a later snapshot.
-- Once a move goes the same way as the one before, later than it and within the timeout, the speed
-  has its sign and isn't zero until the next pulse or the timeout. So it is after a snapshot that
-  moves by several counts, and is later than the one before.
+- Once a move goes the same way as the one before, and later than it, the speed has its sign and
+  isn't zero until the next pulse or the timeout. The exception is if the shaft was seen to stand for
+  the whole timeout between them, which a counter only knows from a snapshot. A snapshot that moves
+  by several counts always gives such a speed, if it's later than the one before.
 - A new encoder's first speed is exactly its counts over their time. That's for its first two counts
   on the lines, if they go the same way within the timeout, or a first snapshot of several counts.
 - At an index pulse, say that `position` plus `lost_counts` is off by under half a turn, counting

@@ -6,7 +6,7 @@ pub data Settings {
   // With two signal lines, this is four times the number of pulses that one line gives in a turn.
   counts_per_turn: Int where it >= 1,
   // The speed is zero once no pulse has arrived for this long, so one count in this time is the
-  // slowest that can be measured. For a counter, add the time between snapshots.
+  // slowest that's measured without a break. For a counter, add the time between snapshots.
   stop_timeout: Interval = 1s,
   // Fast pulses are counted for this long at a time. The speed is also held for this long after a
   // pulse, which rides out contact bounce.

@@ -60,7 +60,10 @@ pub fn Speedometer.update(edit self, pulse: Pulse, travel: Travel, settings: Set
     settings,
   )
 
-  if edit @run is some(run) and pulse.time - run.crossed_at < settings.stop_timeout {
+  // A lone count has only the one before it to be timed from, so it takes a stop that was really
+  // seen to give that up. It may have come at any time since the last sample.
+  silent_until = if pulse.is_single() { pulse.quiet_until } else { pulse.time }
+  if edit @run is some(run) and silent_until - run.crossed_at < settings.stop_timeout {
     run.follow(pulse, travel, settings)
   } else if travel is :new_mark(stride) and not pulse.is_single() {
     var started = Run.new(pulse.direction(), pulse.quiet_until)
@@ -259,7 +262,9 @@ pub spec fn Speedometer.has_taken(
 ) -> Bool {
   run = @run else return false
   is_timed = (counts.abs() > 1 and quiet_until < time)
-    or (before.run is some(last) and 0s < time - last.crossed_at < settings.stop_timeout)
+    or (before.run is some(last)
+      and last.crossed_at < time
+      and quiet_until - last.crossed_at < settings.stop_timeout)
   run.crossed_at == time
     and if is_new_mark {
       run.reached_at == time and not run.is_behind_mark and (run.estimate > 0.0 or not is_timed)

@@ -144,9 +144,17 @@ fn speeds_read_each_second(stop_timeout: Duration) -> List<F64> {
   })
 }
 
-test "a lone count is the first after a stop, unless the timeout is longer than the wait for it" {
-  expect speeds_read_each_second(stop_timeout: 1s) == [2.0, 0.0, 2.0, 2.0, 0.0, 2.0]
-  expect speeds_read_each_second(stop_timeout: 2s) == [2.0, 1.0, 2.0, 2.0, 1.0, 2.0]
+test "a lone count is timed even if its snapshot comes after the timeout" {
+  expect speeds_read_each_second(stop_timeout: each(1s, 2s)) == [2.0, 1.0, 2.0, 2.0, 1.0, 2.0]
+}
+
+test "a lone count gives no speed once a snapshot has shown a stop" {
+  still_for = each(1s - 1us, 1s)
+  var rig = CounterRig.new(settings)
+  rig.jump(10, after: 1s)
+  rig.jump(0, after: still_for)
+  rig.jump(1, after: 2s - still_for)
+  expect rig.reading().speed == if still_for < 1s { 0.5 } else { 0.0 }
 }
 
 type Millis = Int where 1 <= it <= 3000
