@@ -157,6 +157,18 @@ test "a lone count gives no speed once a snapshot has shown a stop" {
   expect rig.reading().speed == if still_for < 1s { 0.5 } else { 0.0 }
 }
 
+test "several counts are averaged over a pause before them, until the timeout has gone by" {
+  var rig = CounterRig.new(Settings { ..settings, smoothing: 0s })
+  rig.jump(100, after: 250ms)
+  rig.jump(0, after: 250ms)
+  rig.jump(100, after: 250ms)
+  expect rig.reading().speed == 200.0
+
+  rig.jump(0, after: 750ms)
+  rig.jump(100, after: 250ms)
+  expect rig.reading().speed == 400.0
+}
+
 type Millis = Int where 1 <= it <= 3000
 
 test "a steady shaft never reads as stopped if the timeout covers a count and a snapshot" (

@@ -107,3 +107,13 @@ test "a shaft that has really slowed doesn't get its old speed back, however lon
     expect 10.0 <= rig.reading().speed <= before <= 20.0
   }
 }
+
+test "pulses that are being counted when a pause comes still count toward the speed" {
+  var rig = Rig.new(Settings { ..settings, smoothing: 1s, learns_spacing: false })
+  for _ in 0..200 {
+    rig.turn(1, 12ms)
+    rig.turn(79, 100us)
+  }
+
+  expect rig.reading().speed.is_near(80.0 / 0.0199, 100.0)
+}
