@@ -3,18 +3,28 @@
 ## Open questions
 - Should the once-per-turn pulse also correct the position? SPEC.md only says that it exposes lost
   counts, so they're reported beside the position, which is left as it was counted.
+- Should there be a widest gap that can be learned? A shaft that pauses at the same place in every
+  turn has the pause learned as one wide gap. With a 500ms pause after each 100ms turn, 1000 counts a
+  second reads 167, moving or paused, and it takes dozens of steady turns to wear off. A limit would
+  stop that, but would refuse a wheel that really has such a gap. Today it takes `learns_spacing: false`.
+- Should a snapshot of several counts after a pause give its own speed? Today it's averaged over the
+  pause, if that's within the timeout, so 100 counts in 10ms after 890ms at rest read 111 and not
+  10,000, for one snapshot. Its own speed would spike on a counter that's refreshed in bursts.
+- Should an index pulse that never comes be reported? Today a broken index line looks just like no
+  loss. Reporting it needs a new field, and a way to say that an encoder has no index.
 
 ## Rules that must always hold
 1. Valid steps forward and back cancel exactly, however often a counter wraps.
 2. An impossible transition is counted as an error, and is never guessed into a direction.
 3. While no pulse arrives, the reported speed never rises.
 4. The reported speed is zero once no pulse has arrived for the stopping timeout.
-5. Lost counts show at the next once-per-turn pulse, and none are reported if none were lost.
+5. Lost counts show at the next once-per-turn pulse, unless they're within `index_tolerance` of whole
+   turns. None are reported if none were lost.
 6. Learning the spacing of the marks never changes the position.
 7. Input that's refused changes nothing.
 8. The speed is never against the way that the shaft is going, apart from bounce within a `window`.
    It isn't zero after a count that goes on the same way, unless the shaft was seen to stop first.
-9. No input causes a panic.
+9. No input causes a panic. Settings and a modulus are kept in range by their types.
 
 ## Other rules
 - Samples may share a timestamp. One that's older than the sample before it is refused.
@@ -27,7 +37,7 @@
 - An impossible transition isn't a pulse. The speed is that of the counted travel, so it reads low
   while counts are being lost.
 - A loss is only known up to whole turns, so the smallest that fits is reported, and exactly half a
-  turn is reported as positive. An index pulse that never comes isn't reported.
+  turn is reported as positive.
 - Spacing is learned from two turns in a row whose gaps' times differ by at most 5% of a turn in
   all, with no gap taking over 1.5 times as long in one as in the other. It's an average over about
   the last eight such turns.

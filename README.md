@@ -76,7 +76,7 @@ with `stet build demo/main.stet -o tmp/demo`, and run `tmp/demo`.
 | `speed` | Counts a second, negative when moving backward. |
 | `method` | `:timing` or `:counting`, or none when stopped. |
 | `errors` | Impossible transitions: both lines changed at once, or a counter moved by exactly half its range. |
-| `lost_counts` | What the index shows `position` to be off by. Add it for the true position. |
+| `lost_counts` | What the index shows `position` to be off by. Add it for the true position, if under half a turn is lost between two index pulses. It stays 0 if they never come. |
 | `index_mismatches` | Index pulses that came at the wrong place. |
 
 `spacing()` returns the learned width of each gap between marks. A call fails with a `Problem` if
@@ -90,7 +90,7 @@ range away, or a total would overflow.
 | `window` | `10ms` | How long fast pulses are counted for, and how long bounce is ridden out. |
 | `smoothing` | `20ms` | The speed filter's time constant, or `0s` for none. For a counter, use several times the time between snapshots. |
 | `index_tolerance` | `0` | How many counts apart two index pulses can be with nothing lost. Use the index's width if it's over one count, and at least 1 if it can race with a count. |
-| `learns_spacing` | `true` | Turn it off if the speed really varies alike in every turn, as a crank's does. |
+| `learns_spacing` | `true` | Turn it off if the speed really varies alike in every turn, as a crank's does, or the shaft pauses at the same place in each. |
 | `resolution` | `1us` | How far off a timestamp can be, such as the clock's tick. If you poll the lines, give the time between polls. |
 
 ## How the speed is found
@@ -135,12 +135,14 @@ For both kinds of encoder, with any settings:
   for a refusal once `lost_counts` is within half a turn of overflowing. A call that's refused
   changes nothing.
 - No call panics, short of running out of memory, and the speed is never NaN. Some indexes and ranges
-  are still checked at run time, but they're proved never to fail.
+  are still checked at run time, but they're proved never to fail. That doesn't cover making the
+  arguments: a setting or a modulus that's out of range, such as `counts_per_turn: 0`, panics in your
+  own code, so check one that comes from outside.
 
 These are only tested, on simulated signals and no real hardware:
 
 - The value of the speed after the first, that it's finite, its smoothness, how fast it fades, and
-  the choice of method.
+  the choice of method. That includes its value with a coarse clock or wide gaps.
 - That bounce adds no speed, and doesn't put off the timeout.
 - The learned spacing: which turns it comes from, how they're averaged, how it corrects the speed,
   and when it's forgotten.
