@@ -105,7 +105,7 @@ range away, or a total would overflow.
 - Spacing is learned from two steady turns in a row, and from then on corrects the speed at any pace
   and in both directions. It's learned afresh after an error or a misplaced index.
 
-A sample takes about 20 to 45 ns on average (bench/main.stet). Learning keeps a few numbers for each
+A sample takes about 25 to 50 ns on average (bench/main.stet). Learning keeps a few numbers for each
 count in a turn, and goes through them in the call that completes a turn.
 
 ## What's proved
