@@ -3,7 +3,7 @@ import tachometer { CounterEncoder, Settings }
 import ./signals { CounterRig, Rig }
 
 const settings = Settings { counts_per_turn: 8, smoothing: 0s }
-const uneven = [1.3, 0.7, 1.0, 0.4, 2.5, 0.6, 0.9, 0.6]
+pub const uneven = [1.3, 0.7, 1.0, 0.4, 2.5, 0.6, 0.9, 0.6]
 
 // Moves over gaps of these widths, taking `pace` for each evenly spaced count.
 fn spin(edit rig: Rig, widths: [F64], counts: Int, pace: Duration) {
@@ -16,7 +16,7 @@ fn scaled(time: Duration, factor: F64) -> Duration {
   ((F64(time.micros()) * factor).round().to_int() else panic("a test's times are short")) * 1us
 }
 
-fn is_spaced_as(spacing: List<F64>?, widths: [F64], tolerance: F64 = 1e-9) -> Bool {
+pub fn is_spaced_as(spacing: List<F64>?, widths: [F64], tolerance: F64 = 1e-9) -> Bool {
   learned = spacing else return false
   learned.size == widths.size
     and widths.size.all_below(gap => learned[gap].is_near(widths[gap], tolerance))
