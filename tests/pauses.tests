@@ -1,6 +1,6 @@
 // A shaft that waits at the same place in every turn mustn't have the wait learned as a wide gap.
 import tachometer { CounterEncoder, Settings }
-import ./signals { Rig }
+import ./signals { CounterRig, Rig }
 import ./spacing { is_spaced_as, uneven }
 
 // The times for the counts of one turn, of which all but the first are alike.
@@ -107,5 +107,70 @@ test "what was learned still corrects the speed between pauses" {
       rig.jump(1, after: time)
       expect rig.reading().speed.is_near(if time == 500ms { 2.0 } else { 100.0 }, 1e-6)
     }
+  }
+}
+
+// How long a turn's slowest count takes, beside the limit of four times the turn's average.
+type Slowest = just_under | at_limit | just_over | far_over
+
+// Each count but the slowest takes `counts - 4` units, so the limit is `4 * (counts - 1)` of them.
+data Wheel {
+  counts: Int where 5 <= it <= 40,
+  slowest_at: Size,
+  unit_us: Int where 1000 <= it <= 5000,
+}
+
+fn Wheel.times(self, slowest: Slowest) -> List<Duration> {
+  limit = 4 * (@counts - 1) * @unit_us * 1us
+  var times = List.filled(@counts, (@counts - 4) * @unit_us * 1us)
+  times[@slowest_at % @counts] = match slowest {
+    :just_under => limit - 1us
+    :at_limit => limit
+    :just_over => limit + 1us
+    :far_over => 10 * limit
+  }
+
+  times
+}
+
+// Makes the same moves on both kinds of encoder.
+fn repeat_on_both(edit lines: Rig, edit counter: CounterRig, times: [Duration], way: Int) {
+  for time in times {
+    lines.jump(way, after: time)
+    counter.watched_jump(way, after: time)
+  }
+}
+
+test "two turns in a row change the spacing just if neither has a pause" (
+  wheel: Wheel,
+  turns: List<Slowest>,
+  starts_learned: Bool,
+  is_forward: Bool,
+) {
+  way = if is_forward { 1 } else { -1 }
+  settings = Settings { counts_per_turn: wheel.counts, stop_timeout: 10s }
+  var lines = Rig.new(settings), counter = CounterRig.new(settings)
+
+  // The first count only starts the timing. Two even turns after it teach gaps of one count.
+  var learned = Int(starts_learned), widest = 1.0, was_unpaused = false
+  repeat_on_both(edit lines, edit counter, List.filled(1 + 2 * learned * wheel.counts, 1ms), way)
+
+  for slowest in turns {
+    before = lines.encoder.spacing()
+    repeat_on_both(edit lines, edit counter, wheel.times(slowest), way)
+    expect counter.encoder.spacing() == lines.encoder.spacing()
+
+    is_unpaused = slowest is :just_under | :at_limit
+    if was_unpaused and is_unpaused {
+      learned += 1
+      widest += (4.0 - widest) / F64(min(learned, 8))
+      expect lines.encoder.spacing() is some(widths)
+        and widths.max() is some(width)
+        and width.is_near(widest, 0.001)
+    } else {
+      expect lines.encoder.spacing() == before
+    }
+
+    was_unpaused = is_unpaused
   }
 }
