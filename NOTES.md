@@ -3,10 +3,6 @@
 ## Open questions
 - Should the once-per-turn pulse also correct the position? SPEC.md only says that it exposes lost
   counts, so they're reported beside the position, which is left as it was counted.
-- Should there be a widest gap that can be learned? A shaft that pauses at the same place in every
-  turn has the pause learned as one wide gap. With a 500ms pause after each 100ms turn, 1000 counts a
-  second reads 167, moving or paused, and it takes dozens of steady turns to wear off. A limit would
-  stop that, but would refuse a wheel that really has such a gap. Today it takes `learns_spacing: false`.
 - Should a snapshot of several counts after a pause give its own speed? Today it's averaged over the
   pause, if that's within the timeout, so 100 counts in 10ms after 890ms at rest read 111 and not
   10,000, for one snapshot. Its own speed would spike on a counter that's refreshed in bursts.
@@ -25,6 +21,8 @@
 8. The speed is never against the way that the shaft is going, apart from bounce within a `window`.
    It isn't zero after a count that goes on the same way, unless the shaft was seen to stop first.
 9. No input causes a panic. Settings and a modulus are kept in range by their types.
+10. A turn with a pause in it never changes the learned spacing. A pause is a gap that takes more
+    than four times that turn's average gap, the average including it.
 
 ## Other rules
 - Samples may share a timestamp. One that's older than the sample before it is refused.
@@ -41,3 +39,7 @@
 - Spacing is learned from two turns in a row whose gaps' times differ by at most 5% of a turn in
   all, with no gap taking over 1.5 times as long in one as in the other. It's an average over about
   the last eight such turns.
+- For learning, turns are counted off from the first count that can be timed, and not from position 0
+  or the index. They start again after a stop, a turn round or a gap that can't be timed.
+- A pause is judged on the times as they came, before a change of pace is taken out. So while the
+  pace is changing, the widest gap that's learned can be up to about 3% over or under four counts.

@@ -90,7 +90,7 @@ range away, or a total would overflow.
 | `window` | `10ms` | How long fast pulses are counted for, and how long bounce is ridden out. |
 | `smoothing` | `20ms` | The speed filter's time constant, or `0s` for none. For a counter, use several times the time between snapshots. |
 | `index_tolerance` | `0` | How many counts apart two index pulses can be with nothing lost. Use the index's width if it's over one count, and at least 1 if it can race with a count. |
-| `learns_spacing` | `true` | Turn it off if the speed really varies alike in every turn, as a crank's does, or the shaft pauses at the same place in each. |
+| `learns_spacing` | `true` | Turn it off if the speed really varies alike in every turn, as a crank's does, or the shaft hesitates at the same place in each, too briefly to count as a pause (see below). |
 | `resolution` | `1us` | How far off a timestamp can be, such as the clock's tick. If you poll the lines, give the time between polls. |
 
 ## How the speed is found
@@ -104,6 +104,12 @@ range away, or a total would overflow.
   longer than such a gap takes.
 - Spacing is learned from two steady turns in a row, and from then on corrects the speed at any pace
   and in both directions. It's learned afresh after an error or a misplaced index.
+- A turn has a pause if one of its gaps takes more than four times that turn's average gap, the
+  average including it. If either of the two turns has one, they teach nothing, and what was learned
+  before still corrects the speed. Detents of four counts and two missing teeth are within the limit.
+- Times alone can't tell a pause from a wide gap, so the limit cuts both ways. A real gap wider than
+  four counts is never learned, and nor is the rest of that wheel. A shorter pause at the same place
+  in every turn still is learned as a gap, unless `learns_spacing` is off.
 
 A sample takes about 25 to 50 ns on average (bench/main.stet). Learning keeps a few numbers for each
 count in a turn, and goes through them in the call that completes a turn.

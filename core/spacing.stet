@@ -6,7 +6,7 @@
 
 import ./pulse { Direction, Pulse, Stride, Travel, min_distance }
 import ./settings { Interval, Settings }
-import ./turns { Seconds, are_alike, mean_of, seconds_of, without_trend }
+import ./turns { Seconds, are_alike, has_pause, mean_of, seconds_of, without_trend }
 
 // A gap has to last this many times the doubt in its timestamps. Otherwise a sampling clock that's
 // in step with the shaft would be learned as spacing.
@@ -28,9 +28,10 @@ pub type Spacing {
   shifts: List<Shift> = [],
   learned_turns: Int where 0 <= it <= averaged_turns = 0,
   latest: Crossing? = none,
-  // The seconds that each gap took, in the order that they were passed.
+  // The time that each gap took, in the order that they were passed. The last turn is empty if it
+  // can't be learned from.
   last_turn: List<Seconds> = [],
-  this_turn: List<Seconds> = [],
+  this_turn: List<Interval> = [],
 }
   claim @shifts.is_empty() or @shifts.size == @counts_per_turn
   claim if @latest is some(crossing) { 0 <= crossing.mark < @counts_per_turn }
@@ -104,14 +105,17 @@ fn Spacing.shift(self, mark: Int) -> Shift {
 fn Spacing.record(edit self, gap_time: Interval, end: Crossing) {
   proved require 0 <= end.mark < @counts_per_turn
 
-  @this_turn.push(seconds_of(gap_time))
+  @this_turn.push(gap_time)
   if @this_turn.size != @counts_per_turn { return }
 
-  if are_alike(@last_turn, @this_turn) {
-    @learn(without_trend(@this_turn, before: @last_turn), end)
+  if has_pause(@this_turn) {
+    @last_turn.clear()
+  } else {
+    times: List<Seconds> = @this_turn.map(time => seconds_of(time))
+    if are_alike(@last_turn, times) { @learn(without_trend(times, before: @last_turn), end) }
+    @last_turn = times
   }
 
-  swap(edit @last_turn, edit @this_turn)
   @this_turn.clear()
 }
 

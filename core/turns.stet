@@ -10,6 +10,9 @@ import ./settings { Interval }
 const max_turn_difference = 0.05
 const max_gap_ratio = 1.5
 
+// A gap that takes more than this many times its turn's average is a pause.
+const max_gap_counts = 4
+
 // Any Interval fits in this range.
 pub type Seconds = F64 where 1e-7 <= it <= 1e13
 
@@ -33,6 +36,18 @@ pub fn mean_of(times: [F64]) -> F64 {
   }
 
   total / F64(times.size)
+}
+
+// Times alone can't tell a pause from a wide gap, so this goes by a limit. It works in whole
+// microseconds, since rounding would put a gap that's just at the limit on either side of it.
+pub fn has_pause(times: [Interval]) -> Bool {
+  var total: i128 = 0, longest = 0
+  for time in times {
+    total += time.micros()
+    longest = max(longest, time.micros())
+  }
+
+  i128(longest) * times.size > max_gap_counts * total
 }
 
 // Spacing repeats in every turn, and a change of speed seldom does.

@@ -89,7 +89,7 @@ test "nothing is learned from an unsteady hand" {
 test "one hesitation in a long turn isn't taken for a wide gap" {
   var rig = Rig.new(Settings { counts_per_turn: 400 })
   rig.turn(600, 1ms)
-  rig.turn(1, 5ms)
+  rig.turn(1, each(3ms, 5ms))  // Only the longer one is a pause.
   rig.turn(1200, 1ms)
   expect is_spaced_as(rig.encoder.spacing(), [1.0; 400])
 }
