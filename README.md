@@ -137,6 +137,8 @@ For both kinds of encoder, with any settings:
   from the first index pulse. Then `index_pulse` returns exactly that error, or 0 if it's within the
   tolerance, whatever was passed in before. So it reports none if none were lost. What it returns is
   added to `lost_counts`, and counted in `index_mismatches` unless it's 0.
+- A turn that's been timed and has a pause never changes the learned spacing, and nor does the turn
+  after it. The limit is exact, to the microsecond. Timing the gaps is only tested.
 - A sample is only refused for the reasons above. So is an index pulse, except that the proof allows
   for a refusal once `lost_counts` is within half a turn of overflowing. A call that's refused
   changes nothing.
@@ -150,7 +152,7 @@ These are only tested, on simulated signals and no real hardware:
 - The value of the speed after the first, that it's finite, its smoothness, how fast it fades, and
   the choice of method. That includes its value with a coarse clock or wide gaps.
 - That bounce adds no speed, and doesn't put off the timeout.
-- The learned spacing: which turns it comes from, how they're averaged, how it corrects the speed,
-  and when it's forgotten.
+- The learned spacing: which of the turns with no pause it comes from, how they're averaged, how
+  it corrects the speed, and when it's forgotten.
 - A loss of exactly half a turn.
 - That a counter's speed is unbroken if `stop_timeout` is as long as this page asks.

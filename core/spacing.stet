@@ -105,6 +105,19 @@ fn Spacing.shift(self, mark: Int) -> Shift {
 fn Spacing.record(edit self, gap_time: Interval, end: Crossing) {
   proved require 0 <= end.mark < @counts_per_turn
 
+  // Only the end of a turn with no pause can teach anything, and only if the turn before was kept.
+  // One with a pause is never kept.
+  spec turn = old @this_turn + [gap_time]
+  claim if turn.size != @counts_per_turn or has_pause(turn) or (old @last_turn).is_empty() {
+    identical(@shifts, old @shifts) and @learned_turns == old @learned_turns
+  }
+
+  claim if turn.size == @counts_per_turn {
+    @this_turn.is_empty() and @last_turn.is_empty() == has_pause(turn)
+  } else {
+    @this_turn == turn and identical(@last_turn, old @last_turn)
+  }
+
   @this_turn.push(gap_time)
   if @this_turn.size != @counts_per_turn { return }
 
