@@ -111,6 +111,38 @@ test "an error or a misplaced index starts the learning again" {
   expect is_spaced_as(rig.encoder.spacing(), uneven[skipped..] + uneven[..skipped])
 }
 
+test "an index that shows a count was gained makes it forget the spacing" {
+  var rig = Rig.new(Settings { counts_per_turn: 8 })
+  rig.encoder.index_pulse()
+  spin(edit rig, uneven, 24, 10ms)
+  expect rig.encoder.index_pulse() == 0 and is_spaced_as(rig.encoder.spacing(), uneven)
+
+  rig.jump(1, after: 13ms)
+  expect rig.encoder.index_pulse() == -1
+  expect rig.reading().position == 25 and rig.reading().lost_counts == -1
+  expect rig.encoder.spacing() is none
+}
+
+test "either encoder forgets the spacing just if an index is out by more than the tolerance" {
+  index_tolerance = each(0, 1)
+  way = each(1, -1)
+  lost = each(-3..=4)
+  tolerant = Settings { ..settings, index_tolerance }
+  var lines = Rig.new(tolerant), counter = CounterRig.new(tolerant)
+  lines.encoder.index_pulse()
+  counter.encoder.index_pulse(0)
+  for _ in 0..24 - way * lost {
+    lines.jump(way, after: 10ms)
+    counter.watched_jump(way, after: 10ms)
+  }
+
+  lines.encoder.index_pulse()
+  counter.encoder.index_pulse(counter.shaft.floor_mod(65_536))
+  for spacing in [lines.encoder.spacing(), counter.encoder.spacing()] {
+    expect (spacing is none) == (lost.abs() > index_tolerance)
+  }
+}
+
 test "the spacing recovers from a loss that nothing reported" {
   var rig = Rig.new(settings)
   spin(edit rig, uneven, 8000, 10ms)
