@@ -14,6 +14,24 @@ test "a clock that ticks more slowly than the window doesn't lower the speed" {
   expect rig.reading(after: 20ms).speed.is_near(1500.0, 1e-6)
 }
 
+test "pulses that are stamped in bursts, within the resolution, don't lower the speed" {
+  way = each(1, -1)
+  usual = Settings { counts_per_turn: 96, resolution: 20ms }
+  settings = each(usual, Settings { ..usual, smoothing: 0s })
+  var lines = Rig.new(settings), counter = CounterRig.new(settings)
+  for burst in 1..=50 {
+    for count in 0..30 {
+      wait = burst * 20ms + count * 100us - lines.now
+      lines.jump(way, after: wait)
+      counter.watched_jump(way, after: wait)
+      if burst <= 20 { continue }
+
+      expect lines.reading().speed.is_near(F64(1500 * way), 1.0)
+      expect counter.reading().speed.is_near(F64(1500 * way), 1.0)
+    }
+  }
+}
+
 // The ways in which a timestamp can be off by up to the resolution.
 type Stamping = by_ticks | late_at_random
 
