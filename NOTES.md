@@ -1,13 +1,7 @@
 # Notes
 
 ## Open questions
-- Should the once-per-turn pulse also correct the position? SPEC.md only says that it exposes lost
-  counts, so they're reported beside the position, which is left as it was counted.
-- Should a snapshot of several counts after a pause give its own speed? Today it's averaged over the
-  pause, if that's within the timeout, so 100 counts in 10ms after 890ms at rest read 111 and not
-  10,000, for one snapshot. Its own speed would spike on a counter that's refreshed in bursts.
-- Should an index pulse that never comes be reported? Today a broken index line looks just like no
-  loss. Reporting it needs a new field, and a way to say that an encoder has no index.
+None.
 
 ## Rules that must always hold
 1. Valid steps forward and back cancel exactly, however often a counter wraps.
@@ -29,6 +23,8 @@
 - A reading for a time before the latest sample is the reading as of that sample.
 - The first count after a stop gives no speed, since there's nothing to time it from. A counter has
   only been seen to stop once a snapshot shows no change a whole timeout after its last count.
+- A snapshot of several counts after a pause that's shorter than the timeout is averaged over that
+  pause. So 100 counts in 10ms after 890ms at rest read 111 and not 10,000, for one snapshot.
 - Crossing one mark back and forth isn't progress, and doesn't put off the stopping timeout. If the
   shaft is still behind that mark a `window` after reaching it, the speed is zero.
 - No pulse is overdue until a `window` after the last one, or twice the `resolution` if that's longer.
@@ -41,5 +37,3 @@
   the last eight such turns.
 - For learning, turns are counted off from the first count that can be timed, and not from position 0
   or the index. They start again after a stop, a turn round or a gap that can't be timed.
-- A pause is judged on the times as they came, before a change of pace is taken out. So while the
-  pace is changing, the widest gap that's learned can be up to about 3% over or under four counts.

@@ -30,7 +30,9 @@ fn main() {
 }
 ```
 
-If there's a once-per-turn (index) line, call `knob.index_pulse()` when it rises.
+If there's a once-per-turn (index) line, call `knob.index_pulse()` when it rises. It doesn't correct
+the position: a loss is reported beside it, in `lost_counts`. An index pulse that never comes isn't
+reported, for now, so a broken index line looks just like no loss.
 
 ## A wrapping counter
 
@@ -109,7 +111,8 @@ range away, or a total would overflow.
   before still corrects the speed. Detents of four counts and two missing teeth are within the limit.
 - Times alone can't tell a pause from a wide gap, so the limit cuts both ways. A real gap wider than
   four counts is never learned, and nor is the rest of that wheel. A shorter pause at the same place
-  in every turn still is learned as a gap, unless `learns_spacing` is off.
+  in every turn still is learned as a gap, unless `learns_spacing` is off. The limit is on the times
+  as they came, so a changing pace can move it by up to about 3% of the gap's width.
 
 A sample takes about 25 to 50 ns on average (bench/main.stet). Learning keeps a few numbers for each
 count in a turn, and goes through them in the call that completes a turn.
