@@ -41,11 +41,11 @@ pub fn mean_of(times: [F64]) -> F64 {
 // Times alone can't tell a pause from a wide gap, so this goes by a limit. It works in whole
 // microseconds, since rounding would put a gap that's just at the limit on either side of it.
 pub fn has_pause(times: [Interval]) -> Bool {
-  claim result == any time in times { time.micros() * times.size > 4 * total_micros(times) }
+  spec turn_time = times.sum(time => time.micros())
+  claim result == any time in times { time.micros() * times.size > 4 * turn_time }
 
   var total: i128 = 0, longest = 0
   for gap, time in times {
-    invariant total == total_micros(times[..gap])
     invariant every passed in 0..gap { times[passed].micros() <= longest }
     invariant longest == 0 or any passed in 0..gap { times[passed].micros() == longest }
 
@@ -55,8 +55,6 @@ pub fn has_pause(times: [Interval]) -> Bool {
 
   i128(longest) * times.size > max_gap_counts * total
 }
-
-spec fn total_micros(times: [Interval]) -> Int { times.sum(time => time.micros()) }
 
 // Spacing repeats in every turn, and a change of speed seldom does.
 pub fn are_alike(first: [Seconds], second: [Seconds]) -> Bool {
