@@ -1,7 +1,9 @@
 # Notes
 
 ## Open questions
-None.
+- Should a counter's index pulse be overdue at once if it was latched over one and a half turns
+  *ahead* of the latest snapshot? `position` is that far from the pulse, so for now it is, though the
+  line may be sound. Passing the snapshot before the pulse avoids it.
 
 ## Rules that must always hold
 1. Valid steps forward and back cancel exactly, however often a counter wraps.
@@ -17,6 +19,9 @@ None.
 9. No input causes a panic. Settings and a modulus are kept in range by their types.
 10. A turn with a pause in it never changes the learned spacing. A pause is a gap that takes more
     than four times that turn's average gap, the average including it.
+11. The angle at which an accepted index pulse came is then within `index_tolerance` of a whole turn.
+12. A loaded spacing is only used while the angle is known, and its item n is only used for angle n.
+13. Rehoming, saving and loading never change the position or the totals.
 
 ## Other rules
 - Samples may share a timestamp. One that's older than the sample before it is refused.
@@ -37,3 +42,18 @@ None.
   the last eight such turns.
 - For learning, turns are counted off from the first count that can be timed, and not from position 0
   or the index. They start again after a stop, a turn round or a gap that can't be timed.
+- Home is where the first index pulse came, which on a counter is its latched count. `angle` and
+  `turns` split the change in `position + lost_counts` since then, rounding down. They're none before
+  that pulse, and from an impossible transition until the next. `turns` is none if it would overflow.
+- After rehoming, `turns` is none until the next index pulse. That's checked as usual, and home then
+  moves by whole turns to be nearest it, or behind it on a tie.
+- The index is overdue once `position` has been over one and a half turns from the latest pulse, or
+  from the start before the first. Only an index pulse clears that.
+- A spacing is saved and loaded by angle, and only with an `index_tolerance` of 0. That problem is
+  reported before any in the list.
+- A list is loaded if it has `counts_per_turn` finite widths above 0, whose sum is within 0.1% of a
+  turn. Rounding never refuses one that's just at that limit. It's scaled to add up to a turn.
+- While the angle is known, a loaded spacing takes the place of learning. While it's unknown, loading
+  leaves what's been learned in use. Only loading again discards a loaded spacing.
+- Loading a spacing, lining it up or setting it aside doesn't change the speed until the next count,
+  or rule 3 could break. Until then it fades by the gap that was expected at the last count.
