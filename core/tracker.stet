@@ -1,5 +1,6 @@
 // Keeps what's known of the movement, once an input has been decoded into counts.
 
+import ./home { Home, TruePosition }
 import ./index { Index }
 import ./pulse { Direction, Pulse }
 import ./settings { Settings }
@@ -36,6 +37,11 @@ pub data Reading {
   lost_counts: Int,
   // How many index pulses came at the wrong place. Unlike lost counts, these can't cancel out.
   index_mismatches: Int,
+  // The counts forward of home, less whole turns. It's none before the first index pulse, and from
+  // an impossible transition until the next.
+  angle: Int?,
+  // The whole turns from home, rounded down. It's none if the angle is, or if it would overflow.
+  turns: Int?,
 }
 
 pub type Tracker {
@@ -47,6 +53,7 @@ pub type Tracker {
   pub readonly speedometer: Speedometer = Speedometer.new(),
   pub readonly spacing: Spacing,
   pub readonly index: Index = Index.new(),
+  pub readonly home: Home = Home.new(),
 }
   claim @speedometer.is_quiet_since(@sampled_at)
   claim @speedometer.has_followed(@direction, @sampled_at)
@@ -77,7 +84,10 @@ pub fn Tracker.update(edit self, time: Duration, counts: Int?, quiet_until: Dura
   @position = position
   @errors = errors
   match counts {
-    none => @forget_spacing()
+    none => {
+      @forget_spacing()
+      @home.doubt()
+    }
     some(0) => {}
     some(moved) => @measure_move(moved, quiet_until)
   }
@@ -106,8 +116,13 @@ pub fn Tracker.index_pulse(edit self, offset: Int) -> Int fails Problem {
   position = @position.checked_add(offset) else fail :overflow
   lost = @index.update(position, @settings) else fail :overflow
   if lost != 0 { @forget_spacing() }
+  @home.update(@corrected(position))
   lost
 }
+
+fn Tracker.corrected(self, position: Int) -> TruePosition { i128(position) + @index.lost_counts }
+
+fn Tracker.angle(self) -> Int? { @home.angle(@corrected(@position), @settings) }
 
 // Once counts are lost, what was learned would be applied to the wrong marks, and add to the
 // ripple.
@@ -125,6 +140,8 @@ pub fn Tracker.reading(self, now: Duration, quiet_until: Duration) -> Reading {
     errors: @errors,
     lost_counts: @index.lost_counts,
     index_mismatches: @index.mismatches,
+    angle: @angle(),
+    turns: @home.turns(@corrected(@position), @settings),
   }
 }
 
