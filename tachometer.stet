@@ -69,6 +69,9 @@ pub fn QuadratureEncoder.index_pulse(edit self) -> ignorable Int fails Problem {
   @tracker.index_pulse(offset: 0)
 }
 
+// Has the next index pulse move home by whole turns to be nearest it. Until then, `turns` is none.
+pub fn QuadratureEncoder.rehome(edit self) { @tracker.rehome() }
+
 // Returns the position and the speed, taking it that the lines haven't changed since the last
 // update.
 pub fn QuadratureEncoder.reading(self, now: Duration) -> Reading {
@@ -147,6 +150,9 @@ pub fn CounterEncoder.index_pulse(edit self, count: Int) -> ignorable Int fails 
   offset = wrapping.counts_between(@count, count, @modulus) else fail :ambiguous_index
   @tracker.index_pulse(offset)
 }
+
+// Has the next index pulse move home by whole turns to be nearest it. Until then, `turns` is none.
+pub fn CounterEncoder.rehome(edit self) { @tracker.rehome() }
 
 // Returns the position and the speed. Nothing is known of the time since the last snapshot, so the
 // speed is held from then until the stopping timeout.

@@ -40,7 +40,8 @@ pub data Reading {
   // The counts forward of home, less whole turns. It's none before the first index pulse, and from
   // an impossible transition until the next.
   angle: Int?,
-  // The whole turns from home, rounded down. It's none if the angle is, or if it would overflow.
+  // The whole turns from home, rounded down. It's none if the angle is, from rehoming until the
+  // next index pulse, and if it would overflow.
   turns: Int?,
 }
 
@@ -116,9 +117,11 @@ pub fn Tracker.index_pulse(edit self, offset: Int) -> Int fails Problem {
   position = @position.checked_add(offset) else fail :overflow
   lost = @index.update(position, @settings) else fail :overflow
   if lost != 0 { @forget_spacing() }
-  @home.update(@corrected(position))
+  @home.update(@corrected(position), @settings)
   lost
 }
+
+pub fn Tracker.rehome(edit self) { @home.rehome() }
 
 fn Tracker.corrected(self, position: Int) -> TruePosition { i128(position) + @index.lost_counts }
 

@@ -77,3 +77,58 @@ test "turns that wouldn't fit are none, though travel that wouldn't still gives 
     expect is_at(reading, angle: 2, turns: -2_459_565_876_494_606_882)
   }
 }
+
+test "a counter's home is at the latched count, and rehoming still checks for lost counts" {
+  var encoder = CounterEncoder.new(Settings { counts_per_turn: 100 }, 256, 0s, 250)
+  encoder.update(10ms, 30)
+  encoder.index_pulse(4)
+  expect encoder.reading(10ms).position == 36 and is_at(encoder.reading(10ms), angle: 26, turns: 0)
+
+  encoder.update(20ms, 140)
+  expect is_at(encoder.reading(20ms), angle: 36, turns: 1)
+
+  encoder.rehome()
+  expect is_at(encoder.reading(20ms), angle: 36, turns: none)
+
+  expect encoder.index_pulse(101) == 3
+  expect encoder.reading(20ms).position == 146 and is_at(encoder.reading(20ms), angle: 39, turns: 0)
+}
+
+test "rehoming on a pulse that's early by the tolerance puts home just ahead of it" {
+  var rig = Rig.new(Settings { ..settings, index_tolerance: 1 })
+  rig.encoder.index_pulse()
+  rig.turn(15, 10ms)
+  rig.encoder.rehome()
+  expect rig.encoder.index_pulse() == 0
+  expect is_at(rig.reading(), angle: 7, turns: -1)
+
+  rig.turn(1, 10ms)
+  expect is_at(rig.reading(), angle: 0, turns: 0)
+
+  // Only one pulse moves home.
+  rig.turn(24, 10ms)
+  rig.encoder.index_pulse()
+  expect is_at(rig.reading(), angle: 0, turns: 3)
+}
+
+test "home goes behind a pulse that's half a turn from it either way" {
+  var rig = Rig.new(Settings { ..settings, index_tolerance: 4 })
+  rig.encoder.index_pulse()
+  rig.turn(each(20, -20), 10ms)
+  rig.encoder.rehome()
+  rig.encoder.index_pulse()
+  expect is_at(rig.reading(), angle: 4, turns: 0)
+}
+
+test "rehoming waits for a pulse that's accepted, even through an impossible transition" {
+  var encoder = CounterEncoder.new(settings, 256, 0s, 0)
+  if each(true, false) { encoder.index_pulse(0) }
+  encoder.update(10ms, 40)
+  encoder.rehome()
+  expect encoder.index_pulse(256) fails :count_out_of_range
+  expect encoder.reading(10ms).turns is none
+
+  encoder.update(20ms, 168)
+  encoder.index_pulse(160)
+  expect is_at(encoder.reading(20ms), angle: 0, turns: 1)
+}
