@@ -6,6 +6,7 @@ import ./pulse { Direction, Pulse }
 import ./settings { Settings }
 import ./spacing { Spacing }
 import ./speed { Method, Speedometer }
+import ./watchdog { Watchdog }
 
 // Why an input was refused. A refused input changes nothing.
 pub type Problem = time_went_backward | count_out_of_range | ambiguous_index | overflow
@@ -37,6 +38,9 @@ pub data Reading {
   lost_counts: Int,
   // How many index pulses came at the wrong place. Unlike lost counts, these can't cancel out.
   index_mismatches: Int,
+  // Whether `position` has been over one and a half turns from the latest index pulse since it
+  // came. Before the first, that's measured from the start.
+  index_overdue: Bool,
   // The counts forward of home, less whole turns. It's none before the first index pulse, and from
   // an impossible transition until the next.
   angle: Int?,
@@ -55,6 +59,7 @@ pub type Tracker {
   pub readonly spacing: Spacing,
   pub readonly index: Index = Index.new(),
   pub readonly home: Home = Home.new(),
+  pub readonly watchdog: Watchdog = Watchdog.new(pulse_at: 0),
 }
   claim @speedometer.is_quiet_since(@sampled_at)
   claim @speedometer.has_followed(@direction, @sampled_at)
@@ -84,6 +89,7 @@ pub fn Tracker.update(edit self, time: Duration, counts: Int?, quiet_until: Dura
   @sampled_at = time
   @position = position
   @errors = errors
+  @watchdog.watch(position, @settings)
   match counts {
     none => {
       @forget_spacing()
@@ -118,6 +124,10 @@ pub fn Tracker.index_pulse(edit self, offset: Int) -> Int fails Problem {
   lost = @index.update(position, @settings) else fail :overflow
   if lost != 0 { @forget_spacing() }
   @home.update(@corrected(position), @settings)
+
+  // A counter may already be far from the count that it latched.
+  @watchdog = Watchdog.new(pulse_at: position)
+  @watchdog.watch(@position, @settings)
   lost
 }
 
@@ -143,6 +153,7 @@ pub fn Tracker.reading(self, now: Duration, quiet_until: Duration) -> Reading {
     errors: @errors,
     lost_counts: @index.lost_counts,
     index_mismatches: @index.mismatches,
+    index_overdue: @watchdog.is_overdue,
     angle: @angle(),
     turns: @home.turns(@corrected(@position), @settings),
   }
