@@ -84,6 +84,10 @@ pub fn QuadratureEncoder.reading(self, now: Duration) -> Reading {
 // Item n is for the positions that are n more than a whole number of turns.
 pub fn QuadratureEncoder.spacing(self) -> List<F64>? { @tracker.spacing.widths() }
 
+// Returns the spacing with item n for angle n, so that it still fits after a power-up. It's none if
+// there's no spacing, the angle is unknown or `index_tolerance` is above 0.
+pub fn QuadratureEncoder.save_spacing(self) -> List<F64>? { @tracker.save_spacing() }
+
 // Follows an encoder by snapshots of a counter that runs from 0 to `modulus - 1` and wraps around.
 // Take them often enough that it moves by less than half of that range from one to the next.
 // For an unbroken speed, `stop_timeout` has to cover the time between them plus that of one count.
@@ -165,6 +169,10 @@ pub fn CounterEncoder.reading(self, now: Duration) -> Reading {
 // Returns the learned width of each gap between marks, in counts, or none until it's been learned.
 // Item n is for the positions that are n more than a whole number of turns.
 pub fn CounterEncoder.spacing(self) -> List<F64>? { @tracker.spacing.widths() }
+
+// Returns the spacing with item n for angle n, so that it still fits after a power-up. It's none if
+// there's no spacing, the angle is unknown or `index_tolerance` is above 0.
+pub fn CounterEncoder.save_spacing(self) -> List<F64>? { @tracker.save_spacing() }
 
 // A count outside the range means that the modulus is wrong, and then so would every wrap be.
 fn check_count(count: Int, modulus: Modulus) fails Problem {

@@ -141,6 +141,21 @@ fn Tracker.angle(self) -> Int? { @home.angle(@corrected(@position), @settings) }
 // ripple.
 fn Tracker.forget_spacing(edit self) { @spacing = Spacing.new(@settings) }
 
+// Returns the spacing in use, numbered by angle.
+pub fn Tracker.save_spacing(self) -> List<F64>? {
+  if @settings.index_tolerance > 0 { return none }
+  renumbered(try @spacing.widths(), from: @position, to: try @angle())
+}
+
+// Turns a wheel's widths round, so that the gap that was numbered `from` is numbered `to`, less any
+// whole turns.
+fn renumbered(widths: [F64], from: Int, to: Int) -> List<F64> {
+  proved require widths.size > 0
+
+  first = (from.floor_mod(widths.size) - to.floor_mod(widths.size)).floor_mod(widths.size)
+  widths[first..] + widths[..first]
+}
+
 pub fn Tracker.reading(self, now: Duration, quiet_until: Duration) -> Reading {
   // A sample can slip in just after the caller has read the clock, so an earlier time isn't a
   // mistake. It gets the reading as of that sample.

@@ -6,13 +6,13 @@ const settings = Settings { counts_per_turn: 8, smoothing: 0s }
 pub const uneven = [1.3, 0.7, 1.0, 0.4, 2.5, 0.6, 0.9, 0.6]
 
 // Moves over gaps of these widths, taking `pace` for each evenly spaced count.
-fn spin(edit rig: Rig, widths: [F64], counts: Int, pace: Duration) {
+pub fn spin(edit rig: Rig, widths: [F64], counts: Int, pace: Duration) {
   for _ in 0..counts.abs() {
     rig.jump(counts.sign(), after: scaled(pace, widths[rig.shaft.floor_mod(widths.size)]))
   }
 }
 
-fn scaled(time: Duration, factor: F64) -> Duration {
+pub fn scaled(time: Duration, factor: F64) -> Duration {
   ((F64(time.micros()) * factor).round().to_int() else panic("a test's times are short")) * 1us
 }
 
