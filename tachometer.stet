@@ -80,13 +80,20 @@ pub fn QuadratureEncoder.reading(self, now: Duration) -> Reading {
   @tracker.reading(now, quiet_until: now)
 }
 
-// Returns the learned width of each gap between marks, in counts, or none until it's been learned.
+// Returns the width of each gap between marks, in counts, or none if no spacing is in use.
 // Item n is for the positions that are n more than a whole number of turns.
-pub fn QuadratureEncoder.spacing(self) -> List<F64>? { @tracker.spacing.widths() }
+pub fn QuadratureEncoder.spacing(self) -> List<F64>? { @tracker.widths() }
 
 // Returns the spacing with item n for angle n, so that it still fits after a power-up. It's none if
 // there's no spacing, the angle is unknown or `index_tolerance` is above 0.
 pub fn QuadratureEncoder.save_spacing(self) -> List<F64>? { @tracker.save_spacing() }
+
+// Takes a spacing with item n for angle n, to use in place of learning whenever the angle is known.
+// It needs `counts_per_turn` finite widths above 0 that add up to a turn, to within 0.1%, and an
+// `index_tolerance` of 0.
+pub fn QuadratureEncoder.load_spacing(edit self, widths: [F64]) fails Problem {
+  @tracker.load_spacing(widths)
+}
 
 // Follows an encoder by snapshots of a counter that runs from 0 to `modulus - 1` and wraps around.
 // Take them often enough that it moves by less than half of that range from one to the next.
@@ -166,13 +173,20 @@ pub fn CounterEncoder.reading(self, now: Duration) -> Reading {
   @tracker.reading(now, quiet_until: @tracker.sampled_at)
 }
 
-// Returns the learned width of each gap between marks, in counts, or none until it's been learned.
+// Returns the width of each gap between marks, in counts, or none if no spacing is in use.
 // Item n is for the positions that are n more than a whole number of turns.
-pub fn CounterEncoder.spacing(self) -> List<F64>? { @tracker.spacing.widths() }
+pub fn CounterEncoder.spacing(self) -> List<F64>? { @tracker.widths() }
 
 // Returns the spacing with item n for angle n, so that it still fits after a power-up. It's none if
 // there's no spacing, the angle is unknown or `index_tolerance` is above 0.
 pub fn CounterEncoder.save_spacing(self) -> List<F64>? { @tracker.save_spacing() }
+
+// Takes a spacing with item n for angle n, to use in place of learning whenever the angle is known.
+// It needs `counts_per_turn` finite widths above 0 that add up to a turn, to within 0.1%, and an
+// `index_tolerance` of 0.
+pub fn CounterEncoder.load_spacing(edit self, widths: [F64]) fails Problem {
+  @tracker.load_spacing(widths)
+}
 
 // A count outside the range means that the modulus is wrong, and then so would every wrap be.
 fn check_count(count: Int, modulus: Modulus) fails Problem {

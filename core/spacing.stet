@@ -16,7 +16,7 @@ const min_precision = 20
 const averaged_turns = 8
 
 // This range is far wider than any real shift. It shows that none is infinite or NaN.
-type Shift = F64 where -1e57 <= it <= 1e57
+pub type Shift = F64 where -1e57 <= it <= 1e57
 
 // The first crossing of a mark, and how far off its timestamp may be.
 data Crossing { mark: Int, direction: Direction, time: Duration, doubt: Duration }
@@ -88,7 +88,7 @@ fn Spacing.width(self, gap: Int) -> F64 {
 // How far apart two marks are, given their shifts and how many marks forward the second one is.
 // Rounding can put two that all but coincide in one place, and passing them would then read as a
 // stop.
-fn distance_of(marks: Int, from: Shift, to: Shift) -> F64 {
+pub fn distance_of(marks: Int, from: Shift, to: Shift) -> F64 {
   claim result >= min_distance
   claim if from == 0.0 and to == 0.0 and marks != 0 { identical(result, F64(marks).abs()) }
 

@@ -2,6 +2,7 @@
 
 import ./home { Home, TruePosition }
 import ./index { Index }
+import ./loaded { LoadedSpacing }
 import ./pulse { Direction, Pulse }
 import ./settings { Settings }
 import ./spacing { Spacing }
@@ -9,7 +10,13 @@ import ./speed { Method, Speedometer }
 import ./watchdog { Watchdog }
 
 // Why an input was refused. A refused input changes nothing.
-pub type Problem = time_went_backward | count_out_of_range | ambiguous_index | overflow
+pub type Problem =
+  | time_went_backward
+  | count_out_of_range
+  | ambiguous_index
+  | overflow
+  | invalid_spacing
+  | inexact_index
 
 Problem is Shown {
   fn text(self) -> Text {
@@ -18,6 +25,8 @@ Problem is Shown {
       :count_out_of_range => "the count is negative, or isn't below the counter's modulus"
       :ambiguous_index => "the index is half the counter's range from the latest snapshot"
       :overflow => "the total no longer fits in an Int"
+      :invalid_spacing => "a spacing needs a width above 0 for each count, adding up to a turn"
+      :inexact_index => "a spacing can't be lined up unless the index's tolerance is 0"
     }
   }
 }
@@ -56,7 +65,10 @@ pub type Tracker {
   pub readonly direction: Direction? = none,
   errors: Int = 0,
   pub readonly speedometer: Speedometer = Speedometer.new(),
+  // What's been learned. It's left alone while a loaded spacing is in use, and is never seen again,
+  // since that only ends at an impossible transition.
   pub readonly spacing: Spacing,
+  pub readonly loaded: LoadedSpacing? = none,
   pub readonly index: Index = Index.new(),
   pub readonly home: Home = Home.new(),
   pub readonly watchdog: Watchdog = Watchdog.new(pulse_at: 0),
@@ -64,6 +76,7 @@ pub type Tracker {
   claim @speedometer.is_quiet_since(@sampled_at)
   claim @speedometer.has_followed(@direction, @sampled_at)
   claim @index.is_within_turn(@settings)
+  claim if @loaded is some(wheel) { wheel.widths.size == @settings.counts_per_turn }
 
 pub fn Tracker.new(settings: Settings, time: Duration) -> Tracker {
   Tracker { settings, sampled_at: time, spacing: Spacing.new(settings) }
@@ -112,7 +125,12 @@ fn Tracker.measure_move(edit self, counts: Int, quiet_until: Duration) {
   // The first count after turning round only crosses the same mark again.
   has_turned = @direction is some(direction) and direction != pulse.direction()
   marks = if has_turned { counts - counts.sign() } else { counts }
-  travel = @spacing.update(pulse, @position, marks, @settings)
+  travel = if @loaded is some(wheel) and @angle() is some(angle) {
+    wheel.travel(pulse.direction(), angle, marks)
+  } else {
+    @spacing.update(pulse, @position, marks, @settings)
+  }
+
   @speedometer.update(pulse, travel, @settings)
   @direction = pulse.direction()
 }
@@ -141,10 +159,24 @@ fn Tracker.angle(self) -> Int? { @home.angle(@corrected(@position), @settings) }
 // ripple.
 fn Tracker.forget_spacing(edit self) { @spacing = Spacing.new(@settings) }
 
+// Returns the spacing in use, numbered by position.
+pub fn Tracker.widths(self) -> List<F64>? {
+  if @loaded is some(wheel) and @angle() is some(angle) {
+    renumbered(wheel.widths, from: angle, to: @position)
+  } else {
+    @spacing.widths()
+  }
+}
+
 // Returns the spacing in use, numbered by angle.
 pub fn Tracker.save_spacing(self) -> List<F64>? {
   if @settings.index_tolerance > 0 { return none }
-  renumbered(try @spacing.widths(), from: @position, to: try @angle())
+  renumbered(try @widths(), from: @position, to: try @angle())
+}
+
+pub fn Tracker.load_spacing(edit self, widths: [F64]) fails Problem {
+  if @settings.index_tolerance > 0 { fail :inexact_index }
+  @loaded = LoadedSpacing.of(widths, @settings) else fail :invalid_spacing
 }
 
 // Turns a wheel's widths round, so that the gap that was numbered `from` is numbered `to`, less any

@@ -45,7 +45,7 @@ test "what's learned after counts were lost is saved for the true angles" {
   expect is_spaced_as(rig.encoder.save_spacing(), saved)
 }
 
-test "nothing is saved if the index doesn't pick out one mark" {
+test "nothing is saved or loaded if the index doesn't pick out one mark" {
   var rig = Rig.new(Settings { ..settings, index_tolerance: 1 })
   rig.encoder.index_pulse()
   rig.turn(15, 10ms)
@@ -53,4 +53,5 @@ test "nothing is saved if the index doesn't pick out one mark" {
   rig.encoder.index_pulse()
   rig.turn(25, 10ms)
   expect rig.encoder.spacing() is not none and rig.encoder.save_spacing() is none
+  expect rig.encoder.load_spacing(each([1.0; 8], [0.0; 8])) fails :inexact_index
 }
