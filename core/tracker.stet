@@ -71,7 +71,7 @@ pub type Tracker {
   pub readonly loaded: LoadedSpacing? = none,
   pub readonly index: Index = Index.new(),
   pub readonly home: Home = Home.new(),
-  pub readonly watchdog: Watchdog = Watchdog.new(pulse_at: 0),
+  pub readonly watchdog: Watchdog,
 }
   claim @speedometer.is_quiet_since(@sampled_at)
   claim @speedometer.has_followed(@direction, @sampled_at)
@@ -79,7 +79,12 @@ pub type Tracker {
   claim if @loaded is some(wheel) { wheel.widths.size == @settings.counts_per_turn }
 
 pub fn Tracker.new(settings: Settings, time: Duration) -> Tracker {
-  Tracker { settings, sampled_at: time, spacing: Spacing.new(settings) }
+  Tracker {
+    settings,
+    sampled_at: time,
+    spacing: Spacing.new(settings),
+    watchdog: Watchdog.new(0, settings),
+  }
 }
 
 // Takes a sample that moved by some counts, or by none if its transition was impossible. The old
@@ -102,7 +107,7 @@ pub fn Tracker.update(edit self, time: Duration, counts: Int?, quiet_until: Dura
   @sampled_at = time
   @position = position
   @errors = errors
-  @watchdog.watch(position, @settings)
+  @watchdog.watch(position)
   match counts {
     none => {
       @forget_spacing()
@@ -144,8 +149,8 @@ pub fn Tracker.index_pulse(edit self, offset: Int) -> Int fails Problem {
   @home.update(@corrected(position), @settings)
 
   // A counter may already be far from the count that it latched.
-  @watchdog = Watchdog.new(pulse_at: position)
-  @watchdog.watch(@position, @settings)
+  @watchdog = Watchdog.new(position, @settings)
+  @watchdog.watch(@position)
   lost
 }
 

@@ -3,16 +3,20 @@
 import ./settings { Settings }
 
 pub type Watchdog {
-  // The counted position at which the latest pulse came, or the start before the first.
-  pub readonly pulse_at: Int = 0,
+  // The positions that are within one and a half turns of the latest pulse. They're worked out
+  // once, since every sample is checked against them.
+  pub readonly lowest: i128,
+  pub readonly highest: i128,
   pub readonly is_overdue: Bool = false,
 }
 
-pub fn Watchdog.new(pulse_at: Int) -> Watchdog { Watchdog { pulse_at } }
+// Starts from the counted position at which a pulse came.
+pub fn Watchdog.new(pulse_at: Int, settings: Settings) -> Watchdog {
+  reach = 3 * i128(settings.counts_per_turn) / 2
+  Watchdog { lowest: pulse_at - reach, highest: pulse_at + reach }
+}
 
-// The pulse is overdue from when the position is over one and a half turns from the latest one,
-// even if it then comes back.
-pub fn Watchdog.watch(edit self, position: Int, settings: Settings) {
-  distance = (i128(position) - @pulse_at).abs()
-  if 2 * distance > 3 * i128(settings.counts_per_turn) { @is_overdue = true }
+// The pulse stays overdue even if the position then comes back.
+pub fn Watchdog.watch(edit self, position: Int) {
+  if position < @lowest or position > @highest { @is_overdue = true }
 }
