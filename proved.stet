@@ -79,8 +79,8 @@ pub fn follow_counter(
 }
 
 // Anything that a user can pass in, valid or not.
-pub type LinesInput = sample(Duration, Lines) | index
-pub type CounterInput = sample(Duration, Int) | index(Int)
+pub type LinesInput = sample(Duration, Lines) | index | rehome | load(List<F64>)
+pub type CounterInput = sample(Duration, Int) | index(Int) | rehome | load(List<F64>)
 
 // Starting from any state, passes in the inputs. Unless one of them is a pulse, the speed is then
 // no higher than it was, and is zero if the stopping timeout has gone by.
@@ -113,6 +113,8 @@ pub fn wait_on_lines(
         return none
       }
       :index => _ = encoder.index_pulse() catch _ { continue }
+      :rehome => encoder.rehome()
+      :load(widths) => encoder.load_spacing(widths) catch _ { continue }
     }
   }
 
@@ -152,6 +154,8 @@ pub fn wait_on_counter(
         return none
       }
       :index(count) => _ = encoder.index_pulse(count) catch _ { continue }
+      :rehome => encoder.rehome()
+      :load(widths) => encoder.load_spacing(widths) catch _ { continue }
     }
   }
 

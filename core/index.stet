@@ -96,12 +96,6 @@ pub spec fn Index.is_anchored_at(self, true_position: Int, settings: Settings) -
     and place == (true_position - @lost_counts).floor_mod(settings.counts_per_turn)
 }
 
-pub proof fn whole_turns_keep_anchor(index: Index, anchor: Int, turns: Int, settings: Settings) {
-  require index.is_anchored_at(anchor, settings)
-
-  claim index.is_anchored_at(anchor + turns * settings.counts_per_turn, settings)
-}
-
 pub proof fn finds_shortfall(first: Int, second: Int, turns: Int, lost: Int, counts_per_turn: Int) {
   require -counts_per_turn < 2 * lost < counts_per_turn <= Int.max_value()
   require second == first + turns * counts_per_turn - lost

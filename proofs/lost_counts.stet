@@ -60,11 +60,15 @@ pub fn index_on_lines(
     match input {
       :sample(time, next) => _ = encoder.update(time, next) catch _ { continue }
       :index => _ = encoder.index_pulse() catch _ { continue }
+      :rehome => encoder.rehome()
+      :load(widths) => encoder.load_spacing(widths) catch _ { continue }
     }
   }
 
-  proof index.whole_turns_keep_anchor(encoder.tracker.index, first.before.position, turns, settings)
-  (first, pulse_on_lines(edit encoder, now))
+  spec checked = encoder.tracker.index
+  later = pulse_on_lines(edit encoder, now)
+  proof anchor_finds_loss(checked, encoder.tracker.index, first, later, turns, settings)
+  (first, later)
 }
 
 fn pulse_on_lines(edit encoder: QuadratureEncoder, now: Duration) -> IndexPulse {
@@ -107,11 +111,15 @@ pub fn index_on_counter(
     match input {
       :sample(time, next) => _ = encoder.update(time, next) catch _ { continue }
       :index(latched) => _ = encoder.index_pulse(latched) catch _ { continue }
+      :rehome => encoder.rehome()
+      :load(widths) => encoder.load_spacing(widths) catch _ { continue }
     }
   }
 
-  proof index.whole_turns_keep_anchor(encoder.tracker.index, anchor, turns, settings)
-  (first, pulse_on_counter(edit encoder, later_latched, now))
+  spec checked = encoder.tracker.index
+  later = pulse_on_counter(edit encoder, later_latched, now)
+  proof anchor_finds_loss(checked, encoder.tracker.index, first, later, turns, settings)
+  (first, later)
 }
 
 fn pulse_on_counter(edit encoder: CounterEncoder, latched: Int, now: Duration) -> IndexPulse {
@@ -119,4 +127,27 @@ fn pulse_on_counter(edit encoder: CounterEncoder, latched: Int, now: Duration) -
   reported = encoder.index_pulse(latched)
   offset = wrapping.counts_between(encoder.count, latched, encoder.modulus) else never
   IndexPulse { before, offset, reported, after: encoder.reading(now) }
+}
+
+// Both encoders' proofs end in this arithmetic, which takes a long search among their other facts.
+proof fn anchor_finds_loss(
+  before: Index,
+  after: Index,
+  first: IndexPulse,
+  later: IndexPulse,
+  turns: Int,
+  settings: Settings,
+) {
+  require before.is_anchored_at(first.before.position + first.offset, settings)
+  require after.has_checked(before, later.before.position + later.offset, later.reported, settings)
+  require later.before.lost_counts == before.lost_counts
+
+  claim finds_loss(first, later, turns, settings)
+
+  expected = first.before.position + first.offset - before.lost_counts
+  counted = later.before.position + later.offset
+  missing = expected + turns * settings.counts_per_turn - counted
+  if -settings.counts_per_turn < 2 * missing < settings.counts_per_turn {
+    index.finds_shortfall(expected, counted, turns, missing, settings.counts_per_turn)
+  }
 }
