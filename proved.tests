@@ -30,3 +30,13 @@ test "two index pulses on either encoder end in a loss" {
     index_on_counter(options, 256, 0s, 0, [(0s, 3)], 2, [:sample(0s, 20)], 19, 2, 0s)
   expect on_counter.offset == -1 and on_counter.reported == -1
 }
+
+test "a history on either encoder can end in an angle" {
+  steps = List.filled_by(3, step => LinesInput.sample(0s, lines_at(step + 1)))
+  (_, on_lines) = home_on_lines(options, 0s, lines_at(0), [LinesInput.index] + steps, 0s)
+  expect on_lines.angle == 3 and on_lines.turns == 0
+
+  (log, on_counter) = home_on_counter(options, 256, 0s, 0, [:index(2), :sample(0s, 20)], 0s)
+  expect log.home == 2 and on_counter.angle == 2 and on_counter.turns == 2
+  expect on_counter.index_overdue
+}

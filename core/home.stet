@@ -1,9 +1,7 @@
 // Measures the shaft's travel from home, which is where the first index pulse came.
 
+import ./index { TruePosition }
 import ./settings { Settings }
-
-// A counted position plus the lost counts, which may not fit in an Int.
-pub type TruePosition = i128 where -(1 << 64) <= it <= 1 << 64
 
 type Place = i128 where -(1 << 65) <= it <= 1 << 65
 
@@ -27,6 +25,9 @@ pub fn Home.update(edit self, pulse: TruePosition, settings: Settings) {
 
 // Moves a place by whole turns to be nearest the pulse, or behind it on a tie.
 fn nearest(place: Place, pulse: TruePosition, settings: Settings) -> Place {
+  claim result.floor_mod(settings.counts_per_turn) == place.floor_mod(settings.counts_per_turn)
+  claim -settings.counts_per_turn < 2 * (pulse - result) <= settings.counts_per_turn
+
   turn = settings.counts_per_turn
   past = (pulse - place).floor_mod(turn)
   if 2 * past <= turn { pulse - past } else { pulse - past + turn }

@@ -5,6 +5,9 @@ import ./settings { Settings }
 // A position, less its whole turns.
 pub type Place = Int where it >= 0
 
+// A counted position plus the lost counts, which may not fit in an Int.
+pub type TruePosition = i128 where -(1 << 64) <= it <= 1 << 64
+
 pub type Index {
   // The place in the turn at which the next pulse should come, or none before the first.
   pub readonly expected: Place? = none,
@@ -44,6 +47,8 @@ pub fn Index.update(edit self, position: Int, settings: Settings) -> Int? {
 
   lost
 }
+
+pub fn Index.corrected(self, position: Int) -> TruePosition { i128(position) + @lost_counts }
 
 // The smallest number of counts that takes one place in the turn to another. Half a turn is given
 // as positive, since it's a loss either way and has to be reported.

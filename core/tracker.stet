@@ -1,6 +1,6 @@
 // Keeps what's known of the movement, once an input has been decoded into counts.
 
-import ./home { Home, TruePosition }
+import ./home { Home }
 import ./index { Index }
 import ./loaded { LoadedSpacing }
 import ./pulse { Direction, Pulse }
@@ -76,6 +76,12 @@ pub type Tracker {
   claim @speedometer.is_quiet_since(@sampled_at)
   claim @speedometer.has_followed(@direction, @sampled_at)
   claim @index.is_within_turn(@settings)
+  // The index is expected a whole number of turns from home.
+  claim if @home.place is some(place) {
+    @index.is_anchored_at(place, @settings)
+  } else {
+    @index.expected is none
+  }
   claim if @loaded is some(wheel) { wheel.widths.size == @settings.counts_per_turn }
 
 pub fn Tracker.new(settings: Settings, time: Duration) -> Tracker {
@@ -96,6 +102,7 @@ pub fn Tracker.update(edit self, time: Duration, counts: Int?, quiet_until: Dura
   claim succeeds == (old self).accepts(time, counts)
   claim if succeeds { @has_counted(old self, counts) } else { identical(self, old self) }
   claim @index == old @index
+  claim if succeeds { @has_kept_home(old self, counts) }
   claim if succeeds and counts is some(moved) and moved != 0 {
     @has_measured(old self, moved, quiet_until)
   }
@@ -145,8 +152,8 @@ fn Tracker.measure_move(edit self, counts: Int, quiet_until: Duration) {
 pub fn Tracker.index_pulse(edit self, offset: Int) -> Int fails Problem {
   position = @position.checked_add(offset) else fail :overflow
   lost = @index.update(position, @settings) else fail :overflow
+  @home.update(@index.corrected(position), @settings)
   if lost != 0 { @forget_spacing() }
-  @home.update(@corrected(position), @settings)
 
   // A counter may already be far from the count that it latched.
   @watchdog = Watchdog.new(position, @settings)
@@ -156,9 +163,7 @@ pub fn Tracker.index_pulse(edit self, offset: Int) -> Int fails Problem {
 
 pub fn Tracker.rehome(edit self) { @home.rehome() }
 
-fn Tracker.corrected(self, position: Int) -> TruePosition { i128(position) + @index.lost_counts }
-
-fn Tracker.angle(self) -> Int? { @home.angle(@corrected(@position), @settings) }
+fn Tracker.angle(self) -> Int? { @home.angle(@index.corrected(@position), @settings) }
 
 // Once counts are lost, what was learned would be applied to the wrong marks, and add to the
 // ripple.
@@ -180,6 +185,13 @@ pub fn Tracker.save_spacing(self) -> List<F64>? {
 }
 
 pub fn Tracker.load_spacing(edit self, widths: [F64]) fails Problem {
+  claim identical(self, Tracker { ..old self, loaded: @loaded })
+  claim if succeeds {
+    @settings.index_tolerance == 0 and @loaded is some(wheel) and wheel.is_scaled_from(widths)
+  } else {
+    identical(self, old self)
+  }
+
   if @settings.index_tolerance > 0 { fail :inexact_index }
   @loaded = LoadedSpacing.of(widths, @settings) else fail :invalid_spacing
 }
@@ -207,7 +219,7 @@ pub fn Tracker.reading(self, now: Duration, quiet_until: Duration) -> Reading {
     index_mismatches: @index.mismatches,
     index_overdue: @watchdog.is_overdue,
     angle: @angle(),
-    turns: @home.turns(@corrected(@position), @settings),
+    turns: @home.turns(@index.corrected(@position), @settings),
   }
 }
 
@@ -270,4 +282,15 @@ pub spec fn Tracker.has_counted(self, before: Tracker, counts: Int?) -> Bool {
     and @direction == direction
     and @errors == before.errors + Int(counts is none)
     and @settings == before.settings
+}
+
+// Whether home and the watch on the index are those of `before`, after one sample.
+pub spec fn Tracker.has_kept_home(self, before: Tracker, counts: Int?) -> Bool {
+  is_in_reach = @watchdog.lowest <= @position <= @watchdog.highest
+  @home.place == before.home.place
+    and @home.is_rehoming == before.home.is_rehoming
+    and @home.is_in_doubt == (before.home.is_in_doubt or counts is none)
+    and @watchdog.lowest == before.watchdog.lowest
+    and @watchdog.highest == before.watchdog.highest
+    and @watchdog.is_overdue == (before.watchdog.is_overdue or not is_in_reach)
 }
