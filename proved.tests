@@ -40,3 +40,14 @@ test "a history on either encoder can end in an angle" {
   expect log.home == 2 and on_counter.angle == 2 and on_counter.turns == 2
   expect on_counter.index_overdue
 }
+
+test "a load on either encoder can end in a spacing that's lined up" {
+  widths = [4.5, 0.5, 0.5, 0.5, 0.5, 0.5, 0.5, 0.5]
+  var lines = QuadratureEncoder.new(options, 0s, lines_at(0))
+  on_lines = load_on_lines(edit lines, widths, [:index, :load([]), :rehome], 0s)
+  expect on_lines is some(seen) and seen.saved is some(saved) and saved == widths
+
+  var counter = CounterEncoder.new(options, 256, 0s, 0)
+  on_counter = load_on_counter(edit counter, widths, [:sample(0s, 128), :index(130)], 0s)
+  expect on_counter is some(seen) and seen.by_position is some(gaps) and gaps[2] == 4.5
+}

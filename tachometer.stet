@@ -70,7 +70,11 @@ pub fn QuadratureEncoder.index_pulse(edit self) -> ignorable Int fails Problem {
 }
 
 // Has the next index pulse move home by whole turns to be nearest it. Until then, `turns` is none.
-pub fn QuadratureEncoder.rehome(edit self) { @tracker.rehome() }
+pub fn QuadratureEncoder.rehome(edit self) {
+  claim @tracker.has_counted(old @tracker, 0) and @tracker.index == old @tracker.index
+
+  @tracker.rehome()
+}
 
 // Returns the position and the speed, taking it that the lines haven't changed since the last
 // update.
@@ -92,6 +96,9 @@ pub fn QuadratureEncoder.save_spacing(self) -> List<F64>? { @tracker.save_spacin
 // It needs `counts_per_turn` finite widths above 0 that add up to a turn, to within 0.1%, and an
 // `index_tolerance` of 0.
 pub fn QuadratureEncoder.load_spacing(edit self, widths: [F64]) fails Problem {
+  claim @tracker.has_counted(old @tracker, 0) and @tracker.index == old @tracker.index
+  claim if fails { identical(self, old self) }
+
   @tracker.load_spacing(widths)
 }
 
@@ -163,7 +170,11 @@ pub fn CounterEncoder.index_pulse(edit self, count: Int) -> ignorable Int fails 
 }
 
 // Has the next index pulse move home by whole turns to be nearest it. Until then, `turns` is none.
-pub fn CounterEncoder.rehome(edit self) { @tracker.rehome() }
+pub fn CounterEncoder.rehome(edit self) {
+  claim @tracker.has_counted(old @tracker, 0) and @tracker.index == old @tracker.index
+
+  @tracker.rehome()
+}
 
 // Returns the position and the speed. Nothing is known of the time since the last snapshot, so the
 // speed is held from then until the stopping timeout.
@@ -185,6 +196,9 @@ pub fn CounterEncoder.save_spacing(self) -> List<F64>? { @tracker.save_spacing()
 // It needs `counts_per_turn` finite widths above 0 that add up to a turn, to within 0.1%, and an
 // `index_tolerance` of 0.
 pub fn CounterEncoder.load_spacing(edit self, widths: [F64]) fails Problem {
+  claim @tracker.has_counted(old @tracker, 0) and @tracker.index == old @tracker.index
+  claim if fails { identical(self, old self) }
+
   @tracker.load_spacing(widths)
 }
 

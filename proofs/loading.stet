@@ -1,0 +1,109 @@
+// What becomes of a loaded spacing, in terms of the calls that a user makes.
+part of proved
+
+// What a user sees of the spacing at one moment.
+pub data Widths { reading: Reading, by_position: List<F64>?, saved: List<F64>? }
+
+// While the angle is known, saving gives the loaded list, scaled to a turn, and the gap that the
+// shaft is in has the width that was loaded for that angle. Otherwise saving gives none.
+spec fn is_lined_up(seen: Widths, loaded: [F64]) -> Bool {
+  angle = seen.reading.angle else return seen.saved is none
+  saved = seen.saved else return false
+  by_position = seen.by_position else return false
+  saved.size == by_position.size == loaded.size
+    and 0 <= angle < saved.size
+    and identical(by_position[seen.reading.position.floor_mod(loaded.size)], saved[angle])
+    and every gap in 0..loaded.size {
+      identical(saved[gap], loaded[gap] * (F64(loaded.size) / loaded.sum()))
+    }
+}
+
+// Starting from any state, loads a spacing and passes in any inputs. Returns none if one of them
+// loads another.
+pub fn load_on_lines(
+  edit encoder: QuadratureEncoder,
+  widths: [F64],
+  inputs: [LinesInput],
+  now: Duration,
+) -> Widths? {
+  claim if succeeds and result is some(seen) { is_lined_up(seen, widths) }
+
+  encoder.load_spacing(widths)
+  spec loaded = encoder.tracker
+  for input in inputs {
+    invariant identical(encoder.tracker.loaded, loaded.loaded)
+    invariant encoder.tracker.settings == loaded.settings
+
+    match input {
+      :sample(time, next) => _ = encoder.update(time, next) catch _ { continue }
+      :index => _ = encoder.index_pulse() catch _ { continue }
+      :rehome => encoder.rehome()
+      :load(other) => {
+        encoder.load_spacing(other) catch _ { continue }
+        return none
+      }
+    }
+  }
+
+  Widths {
+    reading: encoder.reading(now),
+    by_position: encoder.spacing(),
+    saved: encoder.save_spacing(),
+  }
+}
+
+// The same holds for a counter.
+pub fn load_on_counter(
+  edit encoder: CounterEncoder,
+  widths: [F64],
+  inputs: [CounterInput],
+  now: Duration,
+) -> Widths? {
+  claim if succeeds and result is some(seen) { is_lined_up(seen, widths) }
+
+  encoder.load_spacing(widths)
+  spec loaded = encoder.tracker
+  for input in inputs {
+    invariant identical(encoder.tracker.loaded, loaded.loaded)
+    invariant encoder.tracker.settings == loaded.settings
+
+    match input {
+      :sample(time, next) => _ = encoder.update(time, next) catch _ { continue }
+      :index(latched) => _ = encoder.index_pulse(latched) catch _ { continue }
+      :rehome => encoder.rehome()
+      :load(other) => {
+        encoder.load_spacing(other) catch _ { continue }
+        return none
+      }
+    }
+  }
+
+  Widths {
+    reading: encoder.reading(now),
+    by_position: encoder.spacing(),
+    saved: encoder.save_spacing(),
+  }
+}
+
+// While the angle is unknown, a sample is measured and learned from just as if nothing had been
+// loaded. Both encoders leave that to the tracker.
+pub fn is_kept_aside(
+  tracker: Tracker,
+  widths: [F64],
+  time: Duration,
+  counts: Int?,
+  quiet_until: Duration,
+) -> ProofOnly<Bool> {
+  proved require tracker.sampled_at <= quiet_until <= time
+  proved require tracker.reading(time, time).angle is none
+
+  claim if succeeds { result }
+
+  var plain = copy tracker, loaded = copy tracker
+  loaded.load_spacing(widths)
+  plain.update(time, counts, quiet_until)
+  loaded.update(time, counts, quiet_until)
+  proof_only(
+    identical(loaded.speedometer, plain.speedometer) and identical(loaded.spacing, plain.spacing)
+  )
+}
