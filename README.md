@@ -2,7 +2,7 @@
 
 A Stet package that turns the pulses of a knob, a wheel or a flow meter into exact travel and smooth
 speed. It times pulses when they're slow and counts them when they're fast, learns how unevenly the
-marks are spaced, and uses a once-per-turn pulse to expose lost counts.
+marks are spaced, and uses a once-per-turn pulse to expose lost counts and give the shaft's angle.
 
 It reads no clock and no pins. You pass in each sample with its time, as a Duration since any
 origin, such as `Clock.monotonic() - started`.
@@ -31,8 +31,8 @@ fn main() {
 ```
 
 If there's a once-per-turn (index) line, call `knob.index_pulse()` when it rises. It doesn't correct
-the position: a loss is reported beside it, in `lost_counts`. An index pulse that never comes isn't
-reported, for now, so a broken index line looks just like no loss.
+the position: a loss is reported beside it, in `lost_counts`. An index pulse that doesn't come shows
+in `index_overdue`.
 
 ## A wrapping counter
 
@@ -69,6 +69,73 @@ a second as 2, 3, 5, 7, 8, 10 has speeds of 2, 1, 2, 2, 1, 2, whatever the `smoo
 demo/main.stet follows a simulated wheel as it creeps, races, slips, stops and backs up. Build it
 with `stet build demo/main.stet -o tmp/demo`, and run `tmp/demo`.
 
+## Angle and turns
+
+Home is where the first index pulse came, which on a counter is its latched count. `angle` and `turns`
+give the travel from there, which is the change in `position + lost_counts`. So one count behind home
+is the last angle of turn -1. After an impossible transition both are none until the next index
+pulse, and then go on from the same home.
+
+Call `rehome()` to count the turns afresh, as at a limit switch. `turns` is none until the next index
+pulse, and home then moves by whole turns to be nearest that pulse. The angle isn't changed.
+
+A stray index pulse can't be told from lost counts, so it shifts the angle and a loaded spacing until
+the next true one. A loss is only known up to whole turns. So after a loss of half a turn or more, or
+stray pulses that look like one, `turns` can be out until you rehome.
+
+## Measuring a wheel once
+
+Learned spacing is lost at each power-up and each error, and a wheel that never runs steadily can't
+learn it. So measure the wheel on a steady drive, save its spacing, and load that from then on.
+
+```stet
+import local/tachometer { Lines, QuadratureEncoder, Settings }
+
+const settings = Settings { counts_per_turn: 8, smoothing: 0s }
+
+// How long each gap takes at 100 counts a second, starting from the index.
+const gap_times = [4ms, 25ms, 6ms, 9ms, 6ms, 13ms, 7ms, 10ms]
+
+fn lines_at(shaft: Int) -> Lines { Lines { a: shaft % 4 is 1 | 2, b: shaft % 4 is 2 | 3 } }
+
+// Stands in for the hardware, which is `from` counts past the index at time 0.
+fn spin(edit encoder: QuadratureEncoder, from: Int, to: Int) -> F64 {
+  var now = 0s
+  for shaft in from..to {
+    now += gap_times[shaft % 8]
+    encoder.update(now, lines_at(shaft + 1))
+    if (shaft + 1) % 8 == 0 { encoder.index_pulse() }
+  }
+
+  encoder.reading(now).speed
+}
+
+fn main() {
+  // Measure the wheel over a few steady turns, and store the list wherever you like.
+  var on_bench = QuadratureEncoder.new(settings, 0s, lines_at(0))
+  _ = spin(edit on_bench, from: 0, to: 24)
+  widths = on_bench.save_spacing() else return
+  Console.print("{widths[0].to_fixed(1)}, {widths[1].to_fixed(1)} and so on")  // 0.4, 2.5 and so on
+
+  // After a power-up the shaft may be anywhere. The first index pulse lines the spacing up.
+  var in_use = QuadratureEncoder.new(settings, 0s, lines_at(5))
+  in_use.load_spacing(widths)
+  speed = spin(edit in_use, from: 5, to: 9)
+  Console.print("{speed.to_fixed(1)} counts a second")  // 100.0 counts a second, not 250.0
+}
+```
+
+- Item n of the list is the width of the gap at angle n, in counts. `save_spacing()` gives none if the
+  angle is unknown or there's no spacing.
+- You can load a list at any time, and write one by hand. It needs `counts_per_turn` finite widths
+  above 0, whose sum is within 0.1% of `counts_per_turn`, and it's scaled to add up to a turn. A gap
+  may be wider than four counts. Any other list fails with `:invalid_spacing`.
+- While the angle is known, the loaded spacing corrects the speed from the next count on, even with
+  `learns_spacing` off, and nothing is learned. While it's unknown, the encoder learns as usual. Only
+  loading again discards the list.
+- With an `index_tolerance` above 0, the index doesn't pick out one mark. Saving then gives none, and
+  loading fails with `:inexact_index`.
+
 ## What you read
 
 | `reading(now)` | |
@@ -80,10 +147,13 @@ with `stet build demo/main.stet -o tmp/demo`, and run `tmp/demo`.
 | `errors` | Impossible transitions: both lines changed at once, or a counter moved by exactly half its range. |
 | `lost_counts` | What the index shows `position` to be off by. Add it for the true position, if under half a turn is lost between two index pulses. It stays 0 if they never come. |
 | `index_mismatches` | Index pulses that came at the wrong place. |
+| `index_overdue` | Whether `position` has been over one and a half turns from the latest index pulse since it came, or from the start before the first. On a counter, pass the snapshot before a pulse that was latched ahead of the last one. |
+| `angle` | Counts forward of home, from 0 to `counts_per_turn - 1`. It's none before the first index pulse, and from an error until the next. |
+| `turns` | Whole turns from home, rounded down. It's none if `angle` is, while rehoming, or if it would overflow. |
 
-`spacing()` returns the learned width of each gap between marks. A call fails with a `Problem` if
-its time is before the last sample's, its count is out of range, a latched index is exactly half the
-range away, or a total would overflow.
+`spacing()` returns the width of each gap between marks, whether learned or loaded, numbered by
+position. A sample or an index pulse fails with a `Problem` if its time is before the last sample's,
+its count is out of range, a latched index is exactly half the range away, or a total would overflow.
 
 | Setting | Default | |
 |-|-|-|
@@ -91,7 +161,7 @@ range away, or a total would overflow.
 | `stop_timeout` | `1s` | The speed is zero after this long with no pulse. For a counter, allow for the time between snapshots too. |
 | `window` | `10ms` | How long fast pulses are counted for, and how long bounce is ridden out. |
 | `smoothing` | `20ms` | The speed filter's time constant, or `0s` for none. For a counter, use several times the time between snapshots. |
-| `index_tolerance` | `0` | How many counts apart two index pulses can be with nothing lost. Use the index's width if it's over one count, and at least 1 if it can race with a count. |
+| `index_tolerance` | `0` | How many counts apart two index pulses can be with nothing lost. Use the index's width if it's over one count, and at least 1 if it can race with a count. Saving and loading need 0. |
 | `learns_spacing` | `true` | Turn it off if the speed really varies alike in every turn, as a crank's does, or the shaft hesitates at the same place in each, too briefly to count as a pause (see below). |
 | `resolution` | `1us` | How far off a timestamp can be, such as the clock's tick. If you poll the lines, give the time between polls. |
 
@@ -115,7 +185,8 @@ range away, or a total would overflow.
   as they came, so a changing pace can move it by up to about 3% of the gap's width.
 
 A sample takes about 25 to 50 ns on average (bench/main.stet). Learning keeps a few numbers for each
-count in a turn, and goes through them in the call that completes a turn.
+count in a turn, and goes through them in the call that completes a turn. A loaded spacing keeps two
+more, which only loading, saving and `spacing()` go through.
 
 ## What's proved
 
@@ -134,12 +205,20 @@ For both kinds of encoder, with any settings:
   isn't zero until the next pulse or the timeout. The exception is if the shaft was seen to stand for
   the whole timeout between them, which a counter only knows from a snapshot. A snapshot that moves
   by several counts always gives such a speed, if it's later than the one before.
-- A new encoder's first speed is exactly its counts over their time. That's for its first two counts
-  on the lines, if they go the same way within the timeout, or a first snapshot of several counts.
+- A new encoder's first speed is exactly its counts over their time, with nothing loaded. That's for
+  its first two counts on the lines, if they go the same way within the timeout, or a first snapshot
+  of several counts.
 - At an index pulse, say that `position` plus `lost_counts` is off by under half a turn, counting
   from the first index pulse. Then `index_pulse` returns exactly that error, or 0 if it's within the
   tolerance, whatever was passed in before. So it reports none if none were lost. What it returns is
   added to `lost_counts`, and counted in `index_mismatches` unless it's 0.
+- Whatever is passed in, `angle` and `index_overdue` are as this page says. So is `turns`, until an
+  index pulse follows a rehoming. That pulse leaves home nearest it, or behind it on a tie.
+- The angle at which an accepted index pulse came is then within `index_tolerance` of a whole turn.
+- Once a list is loaded, and until another is, saving gives that list, scaled, whenever the angle is
+  known. `spacing()` then gives its item for the angle at the shaft's position. While the angle is
+  unknown, loading makes no difference to how the next sample is measured or learned from.
+- Rehoming, saving and loading never change the position or the totals.
 - A turn that's been timed and has a pause never changes the learned spacing, and nor does the turn
   after it. The limit is exact, to the microsecond. Timing the gaps is only tested.
 - A sample is only refused for the reasons above. So is an index pulse, except that the proof allows
@@ -157,5 +236,7 @@ These are only tested, on simulated signals and no real hardware:
 - That bounce adds no speed, and doesn't put off the timeout.
 - The learned spacing: which of the turns with no pause it comes from, how they're averaged, how
   it corrects the speed, and when it's forgotten.
+- Which lists can be loaded, how a loaded spacing corrects the speed, and saving what was learned.
+- That `turns` goes on from the new home after a rehoming.
 - A loss of exactly half a turn.
 - That a counter's speed is unbroken if `stop_timeout` is as long as this page asks.
