@@ -106,6 +106,7 @@ pub fn wait_on_lines(
   }
 
   for input in inputs {
+    // Only a pulse changes what the speed is worked out from.
     invariant has_only_waited(old encoder.tracker, encoder.tracker)
 
     match input {

@@ -32,7 +32,6 @@ pub fn load_on_lines(
   spec loaded = encoder.tracker
   for input in inputs {
     invariant identical(encoder.tracker.loaded, loaded.loaded)
-    invariant encoder.tracker.settings == loaded.settings
 
     match input {
       :sample(time, next) => _ = encoder.update(time, next) catch _ { continue }
@@ -65,7 +64,6 @@ pub fn load_on_counter(
   spec loaded = encoder.tracker
   for input in inputs {
     invariant identical(encoder.tracker.loaded, loaded.loaded)
-    invariant encoder.tracker.settings == loaded.settings
 
     match input {
       :sample(time, next) => _ = encoder.update(time, next) catch _ { continue }

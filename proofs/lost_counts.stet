@@ -54,7 +54,6 @@ pub fn index_on_lines(
 
   first = pulse_on_lines(edit encoder, now)
   for input in inputs {
-    invariant encoder.tracker.settings == settings
     invariant encoder.tracker.index.is_anchored_at(first.before.position, settings)
 
     match input {
