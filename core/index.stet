@@ -101,6 +101,25 @@ pub spec fn Index.is_anchored_at(self, true_position: Int, settings: Settings) -
     and place == (true_position - @lost_counts).floor_mod(settings.counts_per_turn)
 }
 
+pub proof fn pulse_keeps_anchor(
+  before: Index,
+  after: Index,
+  position: Int,
+  lost: Int,
+  anchor: Int,
+  settings: Settings,
+) {
+  require after.has_checked(before, position, lost, settings)
+
+  claim if before.is_anchored_at(anchor, settings) { after.is_anchored_at(anchor, settings) }
+}
+
+pub proof fn whole_turns_keep_anchor(index: Index, anchor: Int, moved: Int, settings: Settings) {
+  require anchor.floor_mod(settings.counts_per_turn) == moved.floor_mod(settings.counts_per_turn)
+
+  claim index.is_anchored_at(anchor, settings) == index.is_anchored_at(moved, settings)
+}
+
 pub proof fn finds_shortfall(first: Int, second: Int, turns: Int, lost: Int, counts_per_turn: Int) {
   require -counts_per_turn < 2 * lost < counts_per_turn <= Int.max_value()
   require second == first + turns * counts_per_turn - lost

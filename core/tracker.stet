@@ -153,6 +153,12 @@ pub fn Tracker.index_pulse(edit self, offset: Int) -> Int fails Problem {
   position = @position.checked_add(offset) else fail :overflow
   lost = @index.update(position, @settings) else fail :overflow
   @home.update(@index.corrected(position), @settings)
+
+  // These steps keep the search short.
+  spec anchor = old @home.place else @index.corrected(position)
+  proof index.pulse_keeps_anchor(old @index, @index, position, lost, anchor, @settings)
+  proof index.whole_turns_keep_anchor(@index, anchor, @home.place else anchor, @settings)
+
   if lost != 0 { @forget_spacing() }
 
   // A counter may already be far from the count that it latched.
