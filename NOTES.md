@@ -1,9 +1,9 @@
 # Notes
 
 ## Open questions
-- Should a counter's index pulse be overdue at once if it was latched over one and a half turns
-  *ahead* of the latest snapshot? `position` is that far from the pulse, so for now it is, though the
-  line may be sound. Passing the snapshot before the pulse avoids it.
+- Should a longer `stop_timeout` or `window` show in a reading before the next count? Retuning takes
+  no time, so the encoder can't tell whether a lower speed has been read already, and raising that
+  would break rule 3. So for now only shorter ones show at once. Retuning with a time would allow more.
 
 ## Rules that must always hold
 1. Valid steps forward and back cancel exactly, however often a counter wraps.
@@ -22,6 +22,8 @@
 11. The angle at which an accepted index pulse came is then within `index_tolerance` of a whole turn.
 12. A loaded spacing is only used while the angle is known, and its item n is only used for angle n.
 13. Rehoming, saving and loading never change the position or the totals.
+14. Retuning never changes the position, the totals, the angle, the turns or the spacing.
+15. Retuning to the values that are in use changes no answer.
 
 ## Other rules
 - Samples may share a timestamp. One that's older than the sample before it is refused.
@@ -47,8 +49,9 @@
   that pulse, and from an impossible transition until the next. `turns` is none if it would overflow.
 - After rehoming, `turns` is none until the next index pulse. That's checked as usual, and home then
   moves by whole turns to be nearest it, or behind it on a tie.
-- The index is overdue once `position` has been over one and a half turns from the latest pulse, or
-  from the start before the first. Only an index pulse clears that.
+- The index is overdue once an accepted sample leaves `position` over one and a half turns from the
+  latest pulse, or from the start before the first. That sample needn't move, and may be an error.
+  Only an accepted index pulse clears it, and one always does, wherever it was latched.
 - A spacing is saved and loaded by angle, and only with an `index_tolerance` of 0. That problem is
   reported before any in the list.
 - A list is loaded if it has `counts_per_turn` finite widths above 0, whose sum is within 0.1% of a
@@ -57,3 +60,9 @@
   leaves what's been learned in use. Only loading again discards a loaded spacing.
 - Loading a spacing, lining it up or setting it aside doesn't change the speed until the next count,
   or rule 3 could break. Until then it fades by the gap that was expected at the last count.
+- A reading goes by the shortest `stop_timeout` and `window` that have been in use since a new mark
+  was last reached, on both kinds of encoder. So neither undoing a cut nor bounce brings a speed back.
+- The count after a retuning goes by the new values alone, for all of the silence before it. So it's
+  timed across a stop that's within a longer timeout, and a silence that's within a longer `window`
+  takes nothing off the speed, even if readings had faded. Its gap is learned from by the new timeout.
+- A shorter `smoothing` forgets at once. Undoing it builds up again, even with no count in between.
