@@ -147,7 +147,7 @@ fn main() {
 | `errors` | Impossible transitions: both lines changed at once, or a counter moved by exactly half its range. |
 | `lost_counts` | What the index shows `position` to be off by. Add it for the true position, if under half a turn is lost between two index pulses. It stays 0 if they never come. |
 | `index_mismatches` | Index pulses that came at the wrong place. |
-| `index_overdue` | Whether `position` has been over one and a half turns from the latest index pulse since it came, or from the start before the first. On a counter, pass the snapshot before a pulse that was latched ahead of the last one. |
+| `index_overdue` | Whether a sample since the latest index pulse has left `position` over one and a half turns from it, or from the start before the first. An accepted pulse always clears it, wherever it was latched. |
 | `angle` | Counts forward of home, from 0 to `counts_per_turn - 1`. It's none before the first index pulse, and from an error until the next. |
 | `turns` | Whole turns from home, rounded down. It's none if `angle` is, while rehoming, or if it would overflow. |
 

@@ -47,8 +47,8 @@ pub data Reading {
   lost_counts: Int,
   // How many index pulses came at the wrong place. Unlike lost counts, these can't cancel out.
   index_mismatches: Int,
-  // Whether `position` has been over one and a half turns from the latest index pulse since it
-  // came. Before the first, that's measured from the start.
+  // Whether a sample since the latest index pulse has left `position` over one and a half turns
+  // from it. Before the first, that's measured from the start.
   index_overdue: Bool,
   // The counts forward of home, less whole turns. It's none before the first index pulse, and from
   // an impossible transition until the next.
@@ -161,9 +161,8 @@ pub fn Tracker.index_pulse(edit self, offset: Int) -> Int fails Problem {
 
   if lost != 0 { @forget_spacing() }
 
-  // A counter may already be far from the count that it latched.
+  // A counter's latest snapshot may be turns older than the pulse, so only later ones are watched.
   @watchdog = Watchdog.new(position, @settings)
-  @watchdog.watch(@position)
   lost
 }
 

@@ -48,12 +48,11 @@ spec fn has_turns(reading: Reading, turns: Int) -> Bool {
   }
 }
 
-spec fn is_watched(tracker: Tracker, position: Int, log: Logbook, settings: Settings) -> Bool {
+spec fn is_watched(tracker: Tracker, log: Logbook, settings: Settings) -> Bool {
   reach = 3 * settings.counts_per_turn / 2
   tracker.watchdog.lowest == log.pulse_at - reach
     and tracker.watchdog.highest == log.pulse_at + reach
     and tracker.watchdog.is_overdue == log.has_strayed
-    and (log.has_strayed or (position - log.pulse_at).abs() <= reach)
 }
 
 spec fn is_logged(tracker: Tracker, log: Logbook, settings: Settings) -> Bool {
@@ -81,13 +80,14 @@ pub fn home_on_lines(
 
   var encoder = QuadratureEncoder.new(settings, start, lines), log = Logbook {}
   for input in inputs {
-    invariant is_watched(encoder.tracker, encoder.reading(now).position, log, settings)
+    invariant is_watched(encoder.tracker, log, settings)
     invariant is_logged(encoder.tracker, log, settings)
 
     match input {
       :sample(time, next) => {
         counts = encoder.update(time, next) catch _ { continue }
         if counts is none { log.has_error = true }
+        log.note_position(encoder.reading(now).position, settings)
       }
       :index => log.note_pulse(pulse_on_lines(edit encoder, now) catch _ { continue })
       :rehome => {
@@ -96,8 +96,6 @@ pub fn home_on_lines(
       }
       :load(widths) => encoder.load_spacing(widths) catch _ { continue }
     }
-
-    log.note_position(encoder.reading(now).position, settings)
   }
 
   reading = encoder.reading(now)
@@ -118,13 +116,14 @@ pub fn home_on_counter(
 
   var encoder = CounterEncoder.new(settings, modulus, start, count), log = Logbook {}
   for input in inputs {
-    invariant is_watched(encoder.tracker, encoder.reading(now).position, log, settings)
+    invariant is_watched(encoder.tracker, log, settings)
     invariant is_logged(encoder.tracker, log, settings)
 
     match input {
       :sample(time, next) => {
         counts = encoder.update(time, next) catch _ { continue }
         if counts is none { log.has_error = true }
+        log.note_position(encoder.reading(now).position, settings)
       }
       :index(latched) =>
         log.note_pulse(pulse_on_counter(edit encoder, latched, now) catch _ { continue })
@@ -134,8 +133,6 @@ pub fn home_on_counter(
       }
       :load(widths) => encoder.load_spacing(widths) catch _ { continue }
     }
-
-    log.note_position(encoder.reading(now).position, settings)
   }
 
   reading = encoder.reading(now)

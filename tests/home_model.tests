@@ -83,7 +83,12 @@ fn Model.index_pulse(edit self, position: Int) {
   @has_error = false
   @is_rehoming = false
   @pulse_at = position
-  @positions_since_pulse = [@position]
+  @positions_since_pulse = []
+}
+
+fn Model.error(edit self) {
+  @has_error = true
+  @positions_since_pulse.push(@position)
 }
 
 fn Model.width(self, position: Int) -> F64? { (try @loaded)[(try @at(position)).0] }
@@ -139,7 +144,7 @@ test "the lines agree with the model" (wheel: Wheel, steps: List<Step>) {
       }
       :error => {
         rig.jump(2, after: 0s)
-        model.has_error = true
+        model.error()
       }
       :index(_) => {
         rig.encoder.index_pulse()
@@ -168,10 +173,13 @@ test "a counter agrees with the model" (wheel: Wheel, steps: List<Step>) {
       :move(counts) => if counts != 0 {
         rig.jump(counts, after: 1s)
         if model.move(counts) is some(speed) { expect rig.reading().speed.is_near(speed, 1e-9) }
+      } else {
+        rig.jump(0, after: 0s)
+        model.positions_since_pulse.push(model.position)
       }
       :error => {
         rig.jump(32_768, after: 0s)
-        model.has_error = true
+        model.error()
       }
       :index(offset) => {
         rig.encoder.index_pulse((rig.shaft + offset).floor_mod(65_536))
