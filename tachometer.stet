@@ -23,6 +23,7 @@ pub type Modulus = wrapping.Modulus
 pub type Problem = tracker.Problem
 pub type Reading = tracker.Reading
 pub type Settings = options.Settings
+pub type TimeConstant = options.TimeConstant
 
 // Follows an encoder by its two signal lines. Every change of a line is one count.
 pub type QuadratureEncoder { internal readonly lines: Lines, internal readonly tracker: Tracker }
@@ -74,6 +75,17 @@ pub fn QuadratureEncoder.rehome(edit self) {
   claim @tracker.has_counted(old @tracker, 0) and @tracker.index == old @tracker.index
 
   @tracker.rehome()
+}
+
+// Changes these three settings, and goes on from the same position, home, spacing and speed.
+// A shorter timeout or window shows in a reading at once, and a longer one from the next count.
+pub fn QuadratureEncoder.retune(
+  edit self,
+  stop_timeout: Interval,
+  window: Interval,
+  smoothing: TimeConstant,
+) {
+  @tracker.retune(stop_timeout, window, smoothing)
 }
 
 // Returns the position and the speed, taking it that the lines haven't changed since the last
@@ -174,6 +186,17 @@ pub fn CounterEncoder.rehome(edit self) {
   claim @tracker.has_counted(old @tracker, 0) and @tracker.index == old @tracker.index
 
   @tracker.rehome()
+}
+
+// Changes these three settings, and goes on from the same position, home, spacing and speed.
+// A shorter timeout or window shows in a reading at once, and a longer one from the next count.
+pub fn CounterEncoder.retune(
+  edit self,
+  stop_timeout: Interval,
+  window: Interval,
+  smoothing: TimeConstant,
+) {
+  @tracker.retune(stop_timeout, window, smoothing)
 }
 
 // Returns the position and the speed. Nothing is known of the time since the last snapshot, so the

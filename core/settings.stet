@@ -1,6 +1,7 @@
 // What a user can choose about an encoder.
 
 pub type Interval = Duration where it > 0s
+pub type TimeConstant = Duration where it >= 0s
 
 pub data Settings {
   // With two signal lines, this is four times the number of pulses that one line gives in a turn.
@@ -13,7 +14,7 @@ pub data Settings {
   window: Interval = 10ms,
   // The time constant of the filter on the speed, or 0s for no filter. For a counter, make it
   // several times as long as the time between snapshots.
-  smoothing: Duration where it >= 0s = 20ms,
+  smoothing: TimeConstant = 20ms,
   // How many counts apart two index pulses can be with nothing lost. A wide index needs this, as
   // it starts at a different place in each direction.
   index_tolerance: Size = 0,

@@ -1,7 +1,8 @@
 // Measures speed from the times at which marks are crossed.
 //
 // The estimate only changes when a pulse arrives. Silence can only put a limit on it, and that
-// limit falls as the silence grows, which is why the speed can't rise between pulses.
+// limit falls as the silence grows, which is why the speed can't rise between pulses. Retuning can
+// only tighten it.
 
 import ./pulse { Direction, Distance, Magnitude, Pulse, Stride, Travel, min_distance }
 import ./settings { Interval, Settings }
@@ -39,6 +40,10 @@ type Run {
   // The length of time that those two stand for, which is their weight against a new measurement.
   memory: Duration where it >= 0s = 0s,
   method: Method = :timing,
+  // What a silence is judged by. Each is the shortest that's been in use since the furthest mark
+  // was reached.
+  stop_timeout: Interval,
+  window: Interval,
 }
 
 pub type Speedometer { run: Run? = none }
@@ -66,18 +71,28 @@ pub fn Speedometer.update(edit self, pulse: Pulse, travel: Travel, settings: Set
   if edit @run is some(run) and silent_until - run.crossed_at < settings.stop_timeout {
     run.follow(pulse, travel, settings)
   } else if travel is :new_mark(stride) and not pulse.is_single() {
-    var started = Run.new(pulse.direction(), pulse.quiet_until)
+    var started = Run.new(pulse.direction(), pulse.quiet_until, settings)
     started.advance(pulse, stride, settings)
     @run = started
   } else {
     // One count after a stop gives nothing to measure.
-    @run = Run.new(pulse.direction(), pulse.time)
+    @run = Run.new(pulse.direction(), pulse.time, settings)
+  }
+}
+
+// Takes what's shorter in the new settings at once. A longer timeout or window has to wait for a
+// new mark, since it could bring back a speed that has already been read as lower.
+pub fn Speedometer.retune(edit self, settings: Settings) {
+  if edit @run is some(run) {
+    run.stop_timeout = min(run.stop_timeout, settings.stop_timeout)
+    run.window = min(run.window, settings.window)
+    run.memory = min(run.memory, settings.smoothing)
   }
 }
 
 // Returns the speed in counts a second, given that no pulse arrived up to `quiet_until`.
 pub fn Speedometer.speed(self, now: Duration, quiet_until: Duration, settings: Settings) -> F64 {
-  claim if @run is some(current) and not current.has_stopped(now, settings) {
+  claim if @run is some(current) and not current.has_stopped(now) {
     size = current.speed_after(quiet_until - current.reached_at, settings)
     (result > 0.0) == (size > 0.0 and current.heading is :forward)
       and (result < 0.0) == (size > 0.0 and current.heading is :backward)
@@ -87,7 +102,7 @@ pub fn Speedometer.speed(self, now: Duration, quiet_until: Duration, settings: S
   }
 
   run = @run else return 0.0
-  if run.has_stopped(now, settings) { return 0.0 }
+  if run.has_stopped(now) { return 0.0 }
 
   magnitude = run.speed_after(quiet_until - run.reached_at, settings)
   match run.heading {
@@ -96,13 +111,20 @@ pub fn Speedometer.speed(self, now: Duration, quiet_until: Duration, settings: S
   }
 }
 
-pub fn Speedometer.method(self, now: Duration, settings: Settings) -> Method? {
+pub fn Speedometer.method(self, now: Duration) -> Method? {
   run = try @run
-  if run.has_stopped(now, settings) { none } else { run.method }
+  if run.has_stopped(now) { none } else { run.method }
 }
 
-fn Run.new(heading: Direction, time: Duration) -> Run {
-  Run { heading, reached_at: time, crossed_at: time, pending_since: time }
+fn Run.new(heading: Direction, time: Duration, settings: Settings) -> Run {
+  Run {
+    heading,
+    reached_at: time,
+    crossed_at: time,
+    pending_since: time,
+    stop_timeout: settings.stop_timeout,
+    window: settings.window,
+  }
 }
 
 fn Run.follow(edit self, pulse: Pulse, travel: Travel, settings: Settings) {
@@ -115,8 +137,11 @@ fn Run.follow(edit self, pulse: Pulse, travel: Travel, settings: Settings) {
     return
   }
 
-  if pulse.direction() != @heading or @has_stopped(pulse.time, settings) {
-    self = Run.new(pulse.direction(), @crossed_at)
+  // A new mark is measured by the settings as they are now, and so is the silence before it.
+  @stop_timeout = settings.stop_timeout
+  @window = settings.window
+  if pulse.direction() != @heading or @has_stopped(pulse.time) {
+    self = Run.new(pulse.direction(), @crossed_at, settings)
   }
 
   @advance(pulse, stride, settings)
@@ -128,7 +153,7 @@ fn Run.advance(edit self, pulse: Pulse, stride: Stride, settings: Settings) {
   claim @is_sound(pulse.time) and @reached_at == pulse.time and not @is_behind_mark
   claim @heading == old @heading
   claim if pulse.time > old @crossed_at { @estimate > 0.0 }
-  claim if identical(old self, Run.new(@heading, old @reached_at))
+  claim if identical(old self, Run.new(@heading, old @reached_at, settings))
       and pulse.time > old @reached_at {
     identical(@estimate, stride.distance / (pulse.time - old @reached_at).float_seconds())
   }
@@ -161,7 +186,7 @@ fn Run.advance(edit self, pulse: Pulse, stride: Stride, settings: Settings) {
 // first.
 fn Run.catch_up(edit self, silence: Duration, settings: Settings) {
   cut_short = @reached_at - @pending_since
-  if silence > hold_time(settings) and cut_short > 0s { @measure(cut_short, settings) }
+  if silence > @hold_time(settings) and cut_short > 0s { @measure(cut_short, settings) }
   @estimate = @speed_after(silence, settings)
 }
 
@@ -207,23 +232,21 @@ fn next_method(method: Method, counts_in_window: F64) -> Method {
   if counts_in_window >= threshold { :counting } else { :timing }
 }
 
-fn Run.has_stopped(self, now: Duration, settings: Settings) -> Bool {
-  now - @reached_at >= settings.stop_timeout
-}
+fn Run.has_stopped(self, now: Duration) -> Bool { now - @reached_at >= @stop_timeout }
 
 fn Run.speed_after(self, silence: Duration, settings: Settings) -> F64 {
   claim 0.0 <= result <= @estimate
   claim if @estimate > 0.0 and not @is_behind_mark { result > 0.0 }
 
-  if @is_behind_mark and silence > settings.window { return 0.0 }
-  if silence <= hold_time(settings) { return @estimate }
+  if @is_behind_mark and silence > @window { return 0.0 }
+  if silence <= @hold_time(settings) { return @estimate }
   min(@estimate, speed_limit(@next_gap, silence))
 }
 
 // The longest silence that's no sign of slowing down. Timestamps can make a gap seem longer by the
 // resolution. That stays within this time if the gap is the shorter of the two, and otherwise
 // within `overdue_gaps`.
-fn hold_time(settings: Settings) -> Duration { max(settings.window, 2 * settings.resolution) }
+fn Run.hold_time(self, settings: Settings) -> Duration { max(@window, 2 * settings.resolution) }
 
 fn speed_limit(gap: Distance, silence: Interval) -> F64 {
   claim result > 0.0

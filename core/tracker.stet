@@ -4,7 +4,7 @@ import ./home { Home }
 import ./index { Index }
 import ./loaded { LoadedSpacing }
 import ./pulse { Direction, Pulse }
-import ./settings { Settings }
+import ./settings { Interval, Settings, TimeConstant }
 import ./spacing { Spacing }
 import ./speed { Method, Speedometer }
 import ./watchdog { Watchdog }
@@ -168,6 +168,16 @@ pub fn Tracker.index_pulse(edit self, offset: Int) -> Int fails Problem {
 
 pub fn Tracker.rehome(edit self) { @home.rehome() }
 
+pub fn Tracker.retune(
+  edit self,
+  stop_timeout: Interval,
+  window: Interval,
+  smoothing: TimeConstant,
+) {
+  @settings = Settings { ..@settings, stop_timeout, window, smoothing }
+  @speedometer.retune(@settings)
+}
+
 fn Tracker.angle(self) -> Int? { @home.angle(@index.corrected(@position), @settings) }
 
 // Once counts are lost, what was learned would be applied to the wrong marks, and add to the
@@ -218,7 +228,7 @@ pub fn Tracker.reading(self, now: Duration, quiet_until: Duration) -> Reading {
     position: @position,
     direction: @direction,
     speed: @speedometer.speed(time, max(quiet_until, @sampled_at), @settings),
-    method: @speedometer.method(time, @settings),
+    method: @speedometer.method(time),
     errors: @errors,
     lost_counts: @index.lost_counts,
     index_mismatches: @index.mismatches,

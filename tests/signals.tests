@@ -25,6 +25,11 @@ pub fn Rig.turn(edit self, counts: Int, interval: Duration) {
   for _ in 0..counts.abs() { @jump(counts.sign(), interval) }
 }
 
+// Takes the three settings that can be changed.
+pub fn Rig.retune(edit self, to: Settings) {
+  @encoder.retune(to.stop_timeout, to.window, to.smoothing)
+}
+
 pub fn Rig.reading(self, after: Duration = 0s) -> Reading { @encoder.reading(@now + after) }
 
 // A shaft that's wired to a 16-bit counter. Both start at position 0 and time 0.
@@ -47,6 +52,11 @@ pub fn CounterRig.jump(edit self, counts: Int, after: Duration) {
 pub fn CounterRig.watched_jump(edit self, counts: Int, after: Duration) {
   @jump(0, after)
   @jump(counts, after: 0s)
+}
+
+// Takes the three settings that can be changed.
+pub fn CounterRig.retune(edit self, to: Settings) {
+  @encoder.retune(to.stop_timeout, to.window, to.smoothing)
 }
 
 pub fn CounterRig.reading(self, after: Duration = 0s) -> Reading { @encoder.reading(@now + after) }

@@ -1,0 +1,161 @@
+// An encoder is given a new timeout, window and smoothing while it runs.
+import tachometer { CounterEncoder, Settings }
+import ./signals { CounterRig, Rig }
+import ./spacing { is_spaced_as, spin, uneven }
+
+const settings = Settings { counts_per_turn: 96 }
+
+test "a shorter timeout stops a shaft that has stood for that long at once" {
+  var rig = Rig.new(settings)
+  rig.turn(5, 100ms)
+  expect rig.reading(after: 300ms).speed.is_near(6.666667, 1e-6)
+
+  rig.retune(Settings { ..settings, stop_timeout: 300ms })
+  reading = rig.reading(after: 300ms)
+  expect reading.speed == 0.0 and reading.method is none and reading.position == 5
+}
+
+test "a longer timeout lets the next count be timed, and then holds its speed" {
+  unsmoothed = Settings { ..settings, smoothing: 0s }
+  var rig = Rig.new(unsmoothed)
+  rig.turn(2, 100ms)
+  rig.retune(Settings { ..unsmoothed, stop_timeout: 3s })
+  rig.turn(1, 2s)
+  expect rig.reading().speed == 0.5
+  expect rig.reading(after: 2999ms).speed == 0.5
+  expect rig.reading(after: 3s).speed == 0.0
+}
+
+test "a shorter window starts the fade at once" {
+  var rig = Rig.new(settings)
+  rig.turn(40, 1ms)
+  expect rig.reading(after: 8ms).speed.is_near(1000.0, 1e-6)
+
+  rig.retune(Settings { ..settings, window: 4ms })
+  expect rig.reading(after: 8ms).speed.is_near(250.0, 1e-6)
+}
+
+test "the method follows the window, with no break in the speed" {
+  var rig = Rig.new(settings)
+  rig.turn(40, 1ms)
+  expect rig.reading().method == :counting
+
+  rig.retune(Settings { ..settings, window: 2ms })
+  for _ in 0..10 {
+    rig.turn(1, 1ms)
+    expect rig.reading().speed.is_near(1000.0, 1e-6)
+  }
+
+  expect rig.reading().method == :timing
+
+  rig.retune(settings)
+  rig.turn(1, 1ms)
+  expect rig.reading().method == :counting and rig.reading().speed.is_near(1000.0, 1e-6)
+}
+
+test "a shorter smoothing applies in full to the next count, and a longer one once it's built up" {
+  var rig = Rig.new(settings)
+  rig.turn(5, 10ms)
+  var untouched = copy rig
+  untouched.turn(1, 5ms)
+  expect untouched.reading().speed.is_near(120.0, 1e-6)
+
+  rig.retune(Settings { ..settings, smoothing: 0s })
+  rig.turn(1, 5ms)
+  expect rig.reading().speed.is_near(200.0, 1e-6)
+
+  rig.retune(Settings { ..settings, smoothing: 30ms })
+  rig.turn(10, 5ms)
+  rig.turn(1, 10ms)
+  expect rig.reading().speed.is_near(175.0, 1e-6)
+}
+
+test "a longer smoothing only weighs the time that the shorter one had kept" {
+  var rig = Rig.new(settings)
+  rig.turn(50, 10ms)
+  rig.retune(Settings { ..settings, smoothing: 1s })
+  rig.turn(1, 5ms)
+  expect rig.reading().speed.is_near(3.0 / 0.025, 1e-6)
+
+  rig.turn(1, 5ms)
+  expect rig.reading().speed.is_near(4.0 / 0.030, 1e-6)
+}
+
+test "the position, home and the learned spacing are kept" {
+  var rig = Rig.new(Settings { counts_per_turn: 8 })
+  rig.encoder.index_pulse()
+  spin(edit rig, uneven, 24, 10ms)
+  rig.encoder.retune(stop_timeout: 500ms, window: 5ms, smoothing: 0s)
+  expect rig.reading().position == 24 and rig.reading().angle == 0 and rig.reading().turns == 3
+  expect is_spaced_as(rig.encoder.save_spacing(), [1.3, 0.7, 1.0, 0.4, 2.5, 0.6, 0.9, 0.6])
+
+  for _ in 0..8 {
+    spin(edit rig, uneven, 1, 10ms)
+    expect rig.reading().speed.is_near(100.0, 1e-6)
+  }
+}
+
+test "a counter's speed is held until the new timeout" {
+  var encoder = CounterEncoder.new(settings, 256, 0s, 250)
+  for (time, count) in [(10ms, 44), (20ms, 94), (30ms, 144)] { encoder.update(time, count) }
+  encoder.retune(stop_timeout: 200ms, window: 10ms, smoothing: 20ms)
+  expect encoder.reading(229ms).speed.is_near(5000.0, 1e-6)
+  expect encoder.reading(230ms).speed == 0.0 and encoder.reading(230ms).position == 150
+}
+
+test "neither a longer timeout nor bounce after it brings back a speed that was zero" {
+  var rig = Rig.new(settings)
+  rig.turn(5, 100ms)
+  expect rig.reading(after: 1500ms).speed == 0.0
+
+  rig.retune(Settings { ..settings, stop_timeout: 3s })
+  expect rig.reading(after: 1500ms).speed == 0.0 and rig.reading(after: 1500ms).method is none
+
+  rig.turn(-1, 1500ms)
+  rig.turn(1, 1ms)
+  expect rig.reading().speed == 0.0 and rig.reading().method is none
+}
+
+test "a longer window doesn't undo a fade, until the next count" {
+  var lines = Rig.new(settings), counter = CounterRig.new(settings)
+  for (counts, after) in List.filled(40, (1, 1ms)) + [(0, 50ms)] {
+    lines.jump(counts, after)
+    counter.watched_jump(counts, after)
+  }
+
+  lines.retune(Settings { ..settings, window: 100ms })
+  counter.retune(Settings { ..settings, window: 100ms })
+  expect lines.reading().speed == 40.0 and counter.reading().speed == 40.0
+
+  // By the new window, that silence was no sign of slowing down.
+  lines.jump(1, after: 0s)
+  expect lines.reading(after: 100ms).speed.is_near(1000.0, 1e-6)
+}
+
+test "a longer window doesn't ride out a step back that has already ended the speed" {
+  var rig = Rig.new(settings)
+  rig.turn(2, 125ms)
+  rig.turn(-1, 20ms)
+  rig.retune(Settings { ..settings, window: 100ms })
+  expect rig.reading().speed == 0.0
+}
+
+test "undoing a cut brings back neither the speed nor what the smoothing forgot" {
+  var rig = Rig.new(settings)
+  rig.turn(42, 1ms)  // This ends a window, so no counts are left to be measured.
+  rig.encoder.retune(stop_timeout: 300ms, window: 4ms, smoothing: 0s)
+  rig.retune(settings)
+  expect rig.reading(after: 8ms).speed == 250.0 and rig.reading(after: 300ms).speed == 0.0
+
+  rig.turn(1, 500ms)
+  expect rig.reading(after: 999ms).speed == 2.0
+}
+
+test "a gap is learned from if it's within the new timeout" {
+  timeout = each(2s, 2s + 1us)
+  var rig = Rig.new(Settings { counts_per_turn: 2 })
+  rig.turn(1, 2s)
+  rig.retune(Settings { ..settings, stop_timeout: timeout })
+  rig.turn(4, 2s)
+  expect (rig.encoder.spacing() is none) == (timeout == 2s)
+}
