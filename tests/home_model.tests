@@ -28,7 +28,7 @@ fn Wheel.widths(self, seed: u8) -> List<F64> {
 }
 
 type Counts = Int where -14 <= it <= 14
-type Step = move(Counts) | error | index(Counts) | rehome | load(u8)
+type Step = move(Counts) | error | index(Counts) | rehome | load(u8) | retune(Settings)
 
 type Model {
   settings: Settings,
@@ -160,6 +160,11 @@ test "the lines agree with the model" (wheel: Wheel, steps: List<Step>) {
       } else {
         expect rig.encoder.load_spacing(wheel.widths(seed)) fails :inexact_index
       }
+      :retune(other) => {
+        rig.retune(other)
+        model.check(rig.reading(), rig.encoder.spacing(), rig.encoder.save_spacing())
+        rig.retune(model.settings)  // The model's speeds need these values at the next count.
+      }
     }
 
     model.check(rig.reading(), rig.encoder.spacing(), rig.encoder.save_spacing())
@@ -194,6 +199,11 @@ test "a counter agrees with the model" (wheel: Wheel, steps: List<Step>) {
         model.loaded = wheel.widths(seed)
       } else {
         expect rig.encoder.load_spacing(wheel.widths(seed)) fails :inexact_index
+      }
+      :retune(other) => {
+        rig.retune(other)
+        model.check(rig.reading(), rig.encoder.spacing(), rig.encoder.save_spacing())
+        rig.retune(model.settings)  // The model's speeds need these values at the next count.
       }
     }
 

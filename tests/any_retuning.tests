@@ -1,0 +1,150 @@
+// Retunes both encoders at any point, and compares them with ones that were treated otherwise.
+import tachometer { Reading, Settings }
+import ./signals { CounterRig, Rig }
+
+// The paces and the settings are drawn from the same few times, so that they often tie.
+table Span | time: Duration {
+  racing   | 100us
+  quick    | 1ms
+  brisk    | 4ms
+  easy     | 10ms
+  slow     | 40ms
+  creeping | 600ms
+  crawling | 3s
+}
+
+data Tuning { stop_timeout: Span, window: Span, smoothing: Span? }
+
+fn Tuning.settings(self) -> Settings {
+  Settings {
+    counts_per_turn: 4,
+    stop_timeout: @stop_timeout.time,
+    window: @window.time,
+    smoothing: @smoothing?.time else 0s,
+  }
+}
+
+// Generated lists are short, so each item is some retunings and then a stretch of steady movement.
+data Stretch {
+  tunings: List<Tuning>,
+  counts: Int where -3 <= it <= 3,
+  pace: Span,
+  times: Int where 1 <= it <= 20,
+}
+
+// The readings from the latest sample on.
+fn outlook(read: fn(Duration) -> Reading) -> List<Reading> {
+  [read(0s)] + Span.all.map(span => read(span.time))
+}
+
+fn check_only_fades(before: [Reading], after: [Reading]) {
+  for i, reading in after {
+    expect reading.speed.abs() <= before[i].speed.abs() and reading.speed * before[i].speed >= 0.0
+    expect reading.method is none or reading.method == before[i].method
+    expect reading == Reading { ..before[i], speed: reading.speed, method: reading.method }
+  }
+}
+
+test "retuning can only lower the speed, and does so alike on the lines and on a counter" (
+  first: Tuning,
+  stretches: List<Stretch>,
+) {
+  var lines = Rig.new(first.settings()), counter = CounterRig.new(first.settings())
+  lines.encoder.index_pulse()
+  counter.encoder.index_pulse(0)
+  for stretch in stretches {
+    for tuning in stretch.tunings {
+      before = copy lines
+      counter_before = copy counter
+      lines.retune(tuning.settings())
+      counter.retune(tuning.settings())
+      check_only_fades(outlook(t => before.reading(t)), outlook(t => lines.reading(t)))
+      check_only_fades(outlook(t => counter_before.reading(t)), outlook(t => counter.reading(t)))
+      expect lines.encoder.spacing() == before.encoder.spacing()
+      expect lines.reading(after: tuning.stop_timeout.time).speed == 0.0
+      expect counter.reading(after: tuning.stop_timeout.time).speed == 0.0
+    }
+
+    for _ in 0..stretch.times {
+      lines.jump(stretch.counts.sign(), after: stretch.pace.time)
+      counter.watched_jump(stretch.counts.sign(), after: stretch.pace.time)
+      expect lines.reading().speed.is_finite() and counter.reading() == lines.reading()
+      expect counter.encoder.spacing() == lines.encoder.spacing()
+    }
+  }
+}
+
+test "giving the values that are in use changes no answer" (
+  first: Tuning,
+  stretches: List<Stretch>,
+) {
+  var in_use = first.settings()
+  var rig = CounterRig.new(in_use), twin = CounterRig.new(in_use)
+  for stretch in stretches {
+    for tuning in stretch.tunings {
+      in_use = tuning.settings()
+      rig.retune(in_use)
+      twin.retune(in_use)
+    }
+
+    for _ in 0..stretch.times {
+      rig.jump(stretch.counts, after: stretch.pace.time)
+      twin.jump(stretch.counts, after: stretch.pace.time)
+      twin.retune(in_use)
+      expect outlook(t => twin.reading(t)) == outlook(t => rig.reading(t))
+    }
+  }
+}
+
+test "from its second count, an encoder that's retuned before it answers as if it began that way" (
+  first: Tuning,
+  second: Tuning,
+  wait: Span,
+  stretches: List<Stretch>,
+) {
+  var rig = Rig.new(first.settings()), twin = Rig.new(second.settings())
+  rig.turn(1, 0s)
+  twin.turn(1, 0s)
+  rig.retune(second.settings())
+  rig.turn(1, wait.time)
+  twin.turn(1, wait.time)
+  expect outlook(t => rig.reading(t)) == outlook(t => twin.reading(t))
+
+  for stretch in stretches {
+    rig.turn(stretch.counts * stretch.times, stretch.pace.time)
+    twin.turn(stretch.counts * stretch.times, stretch.pace.time)
+    expect outlook(t => rig.reading(t)) == outlook(t => twin.reading(t))
+    expect rig.encoder.spacing() == twin.encoder.spacing()
+  }
+}
+
+test "a silence goes by the shortest values since the last count, and the next by the latest" (
+  first: Tuning,
+  tunings: List<Tuning>,
+  pace: Span,
+) {
+  var rig = Rig.new(Settings { ..first.settings(), stop_timeout: 1h })
+  rig.turn(30, pace.time)
+
+  var timeout = 1h, window = first.window.time
+  for tuning in tunings {
+    rig.retune(tuning.settings())
+    timeout = min(timeout, tuning.stop_timeout.time)
+    window = min(window, tuning.window.time)
+    check_fade(rig, pace.time, timeout, window)
+  }
+
+  rig.retune(Settings { ..first.settings(), stop_timeout: 1h })
+  rig.turn(1, pace.time)
+  check_fade(rig, pace.time, 1h, first.window.time)
+}
+
+// A steady speed is held for a window, is then at most two gaps over the silence, and ends at the
+// timeout.
+fn check_fade(rig: Rig, pace: Duration, timeout: Duration, window: Duration) {
+  for silence in Span.all.map(span => span.time) {
+    per_count = if silence <= window { pace } else { max(pace, silence / 2) }
+    speed = if silence >= timeout { 0.0 } else { 1.0 / per_count.float_seconds() }
+    expect rig.reading(after: silence).speed.is_near(speed, 1e-6)
+  }
+}
