@@ -7,7 +7,9 @@ import ./core/index { Index }
 import ./core/speed { has_faded }
 import ./core/tracker { Tracker }
 import ./core/wrapping
-import ./tachometer { CounterEncoder, Lines, Modulus, QuadratureEncoder, Reading, Settings }
+import ./tachometer {
+  CounterEncoder, Interval, Lines, Modulus, QuadratureEncoder, Reading, Settings, TimeConstant,
+}
 
 // Where the shaft really was when a sample was taken.
 pub data Sample { time: Duration, shaft: Int }
@@ -79,35 +81,64 @@ pub fn follow_counter(
 }
 
 // Anything that a user can pass in, valid or not.
-pub type LinesInput = sample(Duration, Lines) | index | rehome | load(List<F64>)
-pub type CounterInput = sample(Duration, Int) | index(Int) | rehome | load(List<F64>)
+pub type LinesInput = sample(Duration, Lines) | index | rehome | retune(Tuning) | load(List<F64>)
+
+pub type CounterInput =
+  | sample(Duration, Int)
+  | index(Int)
+  | rehome
+  | retune(Tuning)
+  | load(List<F64>)
+
+pub data Tuning { stop_timeout: Interval, window: Interval, smoothing: TimeConstant }
+
+// Whether two settings differ only in what can be retuned.
+spec fn is_same_hardware(a: Settings, b: Settings) -> Bool {
+  a == Settings { ..b, stop_timeout: a.stop_timeout, window: a.window, smoothing: a.smoothing }
+}
+
+// The shortest timeout and window that have been in use over some time.
+pub data Shortest { stop_timeout: Interval, window: Interval }
+
+fn Shortest.new(settings: Settings) -> Shortest {
+  Shortest { stop_timeout: settings.stop_timeout, window: settings.window }
+}
+
+fn Shortest.note(edit self, tuning: Tuning) {
+  @stop_timeout = min(@stop_timeout, tuning.stop_timeout)
+  @window = min(@window, tuning.window)
+}
+
+// A stretch with no pulse, and the reading at its end.
+pub data Wait { reading: Reading, shortest: Shortest }
 
 // Starting from any state, passes in the inputs. Unless one of them is a pulse, the speed is then
-// no higher than it was, and is zero if the stopping timeout has gone by.
+// no higher than it was, and is zero if any stopping timeout that was in use has gone by.
 pub fn wait_on_lines(
   edit encoder: QuadratureEncoder,
   inputs: [LinesInput],
   now: Duration,
   later: Duration,
-) -> Reading? {
+) -> Wait? {
   proved require now <= later
 
-  claim if result is some(reading) {
-    has_faded((old encoder).reading(now).speed, to: reading.speed)
+  claim if result is some(wait) {
+    has_faded((old encoder).reading(now).speed, to: wait.reading.speed)
   }
 
-  claim if result is some(reading) and is_timed_out(old encoder.tracker, later) {
-    reading.speed == 0.0 and reading.method is none
+  claim if result is some(wait) and is_timed_out(old encoder.tracker, wait.shortest, later) {
+    wait.reading.speed == 0.0 and wait.reading.method is none
   }
 
-  claim if result is some(reading) {
-    has_only_waited(old encoder.tracker, encoder.tracker)
-      and identical(reading, encoder.reading(later))
+  claim if result is some(wait) {
+    has_only_waited(old encoder.tracker, encoder.tracker, wait.shortest)
+      and identical(wait.reading, encoder.reading(later))
   }
 
+  var shortest = Shortest.new(encoder.tracker.settings)
   for input in inputs {
-    // Only a pulse changes what the speed is worked out from.
-    invariant has_only_waited(old encoder.tracker, encoder.tracker)
+    // Without a pulse, all that changes for the speed is how soon it fades and ends.
+    invariant has_only_waited(old encoder.tracker, encoder.tracker, shortest)
 
     match input {
       :sample(time, lines) => if is_pulse(encoder.update(time, lines) catch _ { continue }) {
@@ -115,14 +146,18 @@ pub fn wait_on_lines(
       }
       :index => _ = encoder.index_pulse() catch _ { continue }
       :rehome => encoder.rehome()
+      :retune(to) => {
+        encoder.retune(to.stop_timeout, to.window, to.smoothing)
+        shortest.note(to)
+      }
       :load(widths) => encoder.load_spacing(widths) catch _ { continue }
     }
   }
 
   spec from = max(now, old encoder.tracker.sampled_at)
   spec to = max(later, encoder.tracker.sampled_at)
-  proof speed.never_rises(encoder.tracker.speedometer, from, from, to, to, encoder.tracker.settings)
-  encoder.reading(later)
+  proof waiting_slows(old encoder.tracker, encoder.tracker, shortest, from, from, to, to)
+  Wait { reading: encoder.reading(later), shortest }
 }
 
 // The same holds for a counter.
@@ -131,24 +166,25 @@ pub fn wait_on_counter(
   inputs: [CounterInput],
   now: Duration,
   later: Duration,
-) -> Reading? {
+) -> Wait? {
   proved require now <= later
 
-  claim if result is some(reading) {
-    has_faded((old encoder).reading(now).speed, to: reading.speed)
+  claim if result is some(wait) {
+    has_faded((old encoder).reading(now).speed, to: wait.reading.speed)
   }
 
-  claim if result is some(reading) and is_timed_out(old encoder.tracker, later) {
-    reading.speed == 0.0 and reading.method is none
+  claim if result is some(wait) and is_timed_out(old encoder.tracker, wait.shortest, later) {
+    wait.reading.speed == 0.0 and wait.reading.method is none
   }
 
-  claim if result is some(reading) {
-    has_only_waited(old encoder.tracker, encoder.tracker)
-      and identical(reading, encoder.reading(later))
+  claim if result is some(wait) {
+    has_only_waited(old encoder.tracker, encoder.tracker, wait.shortest)
+      and identical(wait.reading, encoder.reading(later))
   }
 
+  var shortest = Shortest.new(encoder.tracker.settings)
   for input in inputs {
-    invariant has_only_waited(old encoder.tracker, encoder.tracker)
+    invariant has_only_waited(old encoder.tracker, encoder.tracker, shortest)
 
     match input {
       :sample(time, count) => if is_pulse(encoder.update(time, count) catch _ { continue }) {
@@ -156,34 +192,64 @@ pub fn wait_on_counter(
       }
       :index(count) => _ = encoder.index_pulse(count) catch _ { continue }
       :rehome => encoder.rehome()
+      :retune(to) => {
+        encoder.retune(to.stop_timeout, to.window, to.smoothing)
+        shortest.note(to)
+      }
       :load(widths) => encoder.load_spacing(widths) catch _ { continue }
     }
   }
 
   spec from = old encoder.tracker.sampled_at
   spec to = encoder.tracker.sampled_at
-  proof speed.never_rises(
-    encoder.tracker.speedometer,
+  proof waiting_slows(
+    old encoder.tracker,
+    encoder.tracker,
+    shortest,
     max(now, from),
     from,
     max(later, to),
     to,
-    encoder.tracker.settings,
   )
-  encoder.reading(later)
+  Wait { reading: encoder.reading(later), shortest }
 }
 
 fn is_pulse(counts: Int?) -> Bool { counts is some(moved) and moved != 0 }
 
-spec fn is_timed_out(tracker: Tracker, now: Duration) -> Bool {
-  now - tracker.sampled_at >= tracker.settings.stop_timeout
+spec fn is_timed_out(tracker: Tracker, shortest: Shortest, now: Duration) -> Bool {
+  now - tracker.sampled_at >= shortest.stop_timeout
 }
 
-spec fn has_only_waited(before: Tracker, after: Tracker) -> Bool {
-  identical(after.speedometer, before.speedometer)
+spec fn has_only_waited(before: Tracker, after: Tracker, shortest: Shortest) -> Bool {
+  after.speedometer.is_cut_from(before.speedometer, shortest.stop_timeout, shortest.window)
+    and shortest.stop_timeout <= min(before.settings.stop_timeout, after.settings.stop_timeout)
+    and shortest.window <= min(before.settings.window, after.settings.window)
     and after.direction == before.direction
-    and after.settings == before.settings
+    and is_same_hardware(after.settings, before.settings)
     and after.sampled_at >= before.sampled_at
+}
+
+proof fn waiting_slows(
+  before: Tracker,
+  after: Tracker,
+  shortest: Shortest,
+  now: Duration,
+  quiet_until: Duration,
+  later: Duration,
+  later_quiet_until: Duration,
+) {
+  require has_only_waited(before, after, shortest), now <= later, quiet_until <= later_quiet_until
+
+  claim has_faded(
+    before.speedometer.speed(now, quiet_until, before.settings),
+    to: after.speedometer.speed(later, later_quiet_until, after.settings),
+  )
+
+  speed.cuts_never_raise(
+    before.speedometer, after.speedometer, now, quiet_until, before.settings, after.settings,
+    shortest.stop_timeout, shortest.window,
+  )
+  speed.never_rises(after.speedometer, now, quiet_until, later, later_quiet_until, after.settings)
 }
 
 // Between two index pulses the shaft makes whole turns, of which the encoder counts all but `lost`.

@@ -5,10 +5,20 @@ const options = Settings { counts_per_turn: 8 }
 
 test "a wait on either encoder ends in a reading" {
   var lines = QuadratureEncoder.new(options, 0s, lines_at(0))
-  expect wait_on_lines(edit lines, [:sample(1s, lines_at(2)), :index], 0s, 2s)?.errors == 1
+  expect wait_on_lines(edit lines, [:sample(1s, lines_at(2)), :index], 0s, 2s)?.reading.errors == 1
 
   var counter = CounterEncoder.new(options, 256, 0s, 0)
-  expect wait_on_counter(edit counter, [:sample(1s, 128), :index(-1)], 0s, 2s)?.errors == 1
+  expect wait_on_counter(edit counter, [:sample(1s, 128), :index(-1)], 0s, 2s)?.reading.errors == 1
+}
+
+test "a wait on either encoder can be retuned, and notes the shortest values" {
+  cut = Tuning { stop_timeout: 300ms, window: 1s, smoothing: 0s }
+  shortest = Shortest { stop_timeout: 300ms, window: 10ms }
+  var lines = QuadratureEncoder.new(options, 0s, lines_at(0))
+  expect wait_on_lines(edit lines, [:retune(cut)], 0s, 2s)?.shortest == shortest
+
+  var counter = CounterEncoder.new(options, 256, 0s, 0)
+  expect wait_on_counter(edit counter, [:retune(cut)], 0s, 2s)?.shortest == shortest
 }
 
 test "two moves on either encoder end in a speed" {

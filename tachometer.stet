@@ -85,6 +85,9 @@ pub fn QuadratureEncoder.retune(
   window: Interval,
   smoothing: TimeConstant,
 ) {
+  claim @tracker.is_retuned_from(old @tracker, stop_timeout, window, smoothing)
+  claim if @tracker.settings == old @tracker.settings { identical(self, old self) }
+
   @tracker.retune(stop_timeout, window, smoothing)
 }
 
@@ -196,6 +199,9 @@ pub fn CounterEncoder.retune(
   window: Interval,
   smoothing: TimeConstant,
 ) {
+  claim @tracker.is_retuned_from(old @tracker, stop_timeout, window, smoothing)
+  claim if @tracker.settings == old @tracker.settings { identical(self, old self) }
+
   @tracker.retune(stop_timeout, window, smoothing)
 }
 

@@ -56,6 +56,7 @@ pub fn Speedometer.update(edit self, pulse: Pulse, travel: Travel, settings: Set
   proved require travel is :new_mark(_) or pulse.is_single()
 
   claim @has_followed(pulse.direction(), pulse.time)
+  claim if (old self).is_within(settings) { @is_within(settings) }
   claim @has_taken(
     old self,
     pulse.time,
@@ -149,9 +150,11 @@ fn Run.follow(edit self, pulse: Pulse, travel: Travel, settings: Settings) {
 
 fn Run.advance(edit self, pulse: Pulse, stride: Stride, settings: Settings) {
   proved require pulse.quiet_until <= pulse.time, @is_sound(pulse.quiet_until)
+  proved require @window == settings.window
 
   claim @is_sound(pulse.time) and @reached_at == pulse.time and not @is_behind_mark
-  claim @heading == old @heading
+  claim @heading == old @heading and @stop_timeout == old @stop_timeout and @window == old @window
+  claim if old @memory <= settings.smoothing { @memory <= settings.smoothing }
   claim if pulse.time > old @crossed_at { @estimate > 0.0 }
   claim if identical(old self, Run.new(@heading, old @reached_at, settings))
       and pulse.time > old @reached_at {
@@ -261,6 +264,33 @@ pub spec fn Speedometer.is_quiet_since(self, time: Duration) -> Bool {
   if @run is some(run) { run.reached_at <= time } else { true }
 }
 
+// Whether it waits and remembers for no longer than the settings allow.
+pub spec fn Speedometer.is_within(self, settings: Settings) -> Bool {
+  run = @run else return true
+  run.stop_timeout <= settings.stop_timeout
+    and run.window <= settings.window
+    and run.memory <= settings.smoothing
+}
+
+// Whether this is `before`, after retunings whose shortest timeout and window were these.
+pub spec fn Speedometer.is_cut_from(
+  self,
+  before: Speedometer,
+  stop_timeout: Interval,
+  window: Interval,
+) -> Bool {
+  run = @run else return before.run is none
+  last = before.run else return false
+  run.stop_timeout == min(last.stop_timeout, stop_timeout)
+    and run.window == min(last.window, window)
+    and identical(run, Run {
+      ..last,
+      stop_timeout: run.stop_timeout,
+      window: run.window,
+      memory: run.memory,
+    })
+}
+
 // Whether the latest count went this way, and came no later than this time.
 pub spec fn Speedometer.has_followed(self, direction: Direction?, time: Duration) -> Bool {
   run = @run else return direction is none
@@ -290,7 +320,10 @@ pub spec fn Speedometer.has_taken(
       and quiet_until - last.crossed_at < settings.stop_timeout)
   run.crossed_at == time
     and if is_new_mark {
-      run.reached_at == time and not run.is_behind_mark and (run.estimate > 0.0 or not is_timed)
+      run.reached_at == time
+        and not run.is_behind_mark
+        and (run.estimate > 0.0 or not is_timed)
+        and run.stop_timeout == settings.stop_timeout
     } else {
       true
     }
@@ -314,6 +347,25 @@ pub proof fn never_rises(
   if meter.run is some(run) {
     silence_slows(run, quiet_until - run.reached_at, later_quiet_until - run.reached_at, settings)
   }
+}
+
+// Retuning can only lower the speed that's read at any one time.
+pub proof fn cuts_never_raise(
+  before: Speedometer,
+  after: Speedometer,
+  now: Duration,
+  quiet_until: Duration,
+  settings: Settings,
+  retuned: Settings,
+  stop_timeout: Interval,
+  window: Interval,
+) {
+  require after.is_cut_from(before, stop_timeout, window), retuned.resolution == settings.resolution
+
+  claim has_faded(
+    before.speed(now, quiet_until, settings),
+    to: after.speed(now, quiet_until, retuned),
+  )
 }
 
 // Whether a speed has stayed the same or moved toward zero, without changing its sign.

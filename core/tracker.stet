@@ -75,6 +75,7 @@ pub type Tracker {
 }
   claim @speedometer.is_quiet_since(@sampled_at)
   claim @speedometer.has_followed(@direction, @sampled_at)
+  claim @speedometer.is_within(@settings)
   claim @index.is_within_turn(@settings)
   // The index is expected a whole number of turns from home.
   claim if @home.place is some(place) {
@@ -244,6 +245,19 @@ pub spec fn Tracker.has_totals_of(self, reading: Reading) -> Bool {
     and reading.errors == @errors
     and reading.lost_counts == @index.lost_counts
     and reading.index_mismatches == @index.mismatches
+}
+
+// Whether this is `before` with these three settings, and no other change but to the speedometer.
+pub spec fn Tracker.is_retuned_from(
+  self,
+  before: Tracker,
+  stop_timeout: Interval,
+  window: Interval,
+  smoothing: TimeConstant,
+) -> Bool {
+  @settings == Settings { ..before.settings, stop_timeout, window, smoothing }
+    and @speedometer.is_cut_from(before.speedometer, stop_timeout, window)
+    and identical(self, Tracker { ..before, settings: @settings, speedometer: @speedometer })
 }
 
 // Whether the totals have room for an index pulse that's `offset` counts forward of the position.

@@ -56,7 +56,7 @@ spec fn is_watched(tracker: Tracker, log: Logbook, settings: Settings) -> Bool {
 }
 
 spec fn is_logged(tracker: Tracker, log: Logbook, settings: Settings) -> Bool {
-  tracker.settings == settings
+  is_same_hardware(tracker.settings, settings)
     and tracker.home.is_in_doubt == log.has_error
     and tracker.home.is_rehoming == log.is_rehoming
     and if log.home is some(home) {
@@ -94,6 +94,7 @@ pub fn home_on_lines(
         encoder.rehome()
         log.is_rehoming = true
       }
+      :retune(to) => encoder.retune(to.stop_timeout, to.window, to.smoothing)
       :load(widths) => encoder.load_spacing(widths) catch _ { continue }
     }
   }
@@ -131,6 +132,7 @@ pub fn home_on_counter(
         encoder.rehome()
         log.is_rehoming = true
       }
+      :retune(to) => encoder.retune(to.stop_timeout, to.window, to.smoothing)
       :load(widths) => encoder.load_spacing(widths) catch _ { continue }
     }
   }

@@ -37,6 +37,7 @@ pub fn load_on_lines(
       :sample(time, next) => _ = encoder.update(time, next) catch _ { continue }
       :index => _ = encoder.index_pulse() catch _ { continue }
       :rehome => encoder.rehome()
+      :retune(to) => encoder.retune(to.stop_timeout, to.window, to.smoothing)
       :load(other) => {
         encoder.load_spacing(other) catch _ { continue }
         return none
@@ -69,6 +70,7 @@ pub fn load_on_counter(
       :sample(time, next) => _ = encoder.update(time, next) catch _ { continue }
       :index(latched) => _ = encoder.index_pulse(latched) catch _ { continue }
       :rehome => encoder.rehome()
+      :retune(to) => encoder.retune(to.stop_timeout, to.window, to.smoothing)
       :load(other) => {
         encoder.load_spacing(other) catch _ { continue }
         return none

@@ -9,6 +9,9 @@ pub data Move { since: Duration, time: Duration, counts: Int }
 pub data TwoMoves {
   first: Move,
   second: Move,
+  // The timeout that was in use at the second, and the shortest values from then on.
+  stop_timeout: Interval,
+  shortest: Shortest,
   reading: Reading,
   // The time that the reading is for, and how long it's known that no pulse came until.
   read_at: Duration,
@@ -17,21 +20,21 @@ pub data TwoMoves {
 
 // The speed is never against the latest move, unless that's one count back over the mark just
 // crossed. That may be bounce, so it's ridden out, but for no longer than a window.
-spec fn is_never_against(moves: TwoMoves, settings: Settings) -> Bool {
+spec fn is_never_against(moves: TwoMoves) -> Bool {
   may_be_bounce = moves.second.counts == -moves.first.counts.sign()
-    and moves.quiet_until - moves.second.time <= settings.window
+    and moves.quiet_until - moves.second.time <= moves.shortest.window
   may_be_bounce
     or if moves.second.counts > 0 { moves.reading.speed >= 0.0 } else { moves.reading.speed <= 0.0 }
 }
 
 // A move can be timed if it goes on the same way and the shaft wasn't seen to stop before it, or if
 // it has several counts. From then until the timeout, the speed has its sign and isn't zero.
-spec fn shows_movement(moves: TwoMoves, settings: Settings) -> Bool {
+spec fn shows_movement(moves: TwoMoves) -> Bool {
   goes_on = moves.second.counts.sign() == moves.first.counts.sign()
     and moves.first.time < moves.second.time
-    and moves.second.since - moves.first.time < settings.stop_timeout
+    and moves.second.since - moves.first.time < moves.stop_timeout
   has_several = moves.second.counts.abs() > 1 and moves.second.since < moves.second.time
-  if (goes_on or has_several) and moves.read_at - moves.second.time < settings.stop_timeout {
+  if (goes_on or has_several) and moves.read_at - moves.second.time < moves.shortest.stop_timeout {
     moves.reading.method is not none
       and if moves.second.counts > 0 {
         moves.reading.speed > 0.0
@@ -53,15 +56,24 @@ pub fn move_on_lines(
   after: [LinesInput],
   now: Duration,
 ) -> TwoMoves? {
-  claim if result is some(moves) { is_never_against(moves, old encoder.tracker.settings) }
-  claim if result is some(moves) { shows_movement(moves, old encoder.tracker.settings) }
+  claim if result is some(moves) { is_never_against(moves) }
+  claim if result is some(moves) { shows_movement(moves) }
 
   first_move = try step_lines(edit encoder, first.0, first.1)
   _ = try wait_on_lines(edit encoder, between, now, now)
   second_move = try step_lines(edit encoder, second.0, second.1)
-  reading = try wait_on_lines(edit encoder, after, now, now)
+  stop_timeout = encoder.tracker.settings.stop_timeout
+  Wait { reading, shortest } = try wait_on_lines(edit encoder, after, now, now)
   read_at = max(now, encoder.tracker.sampled_at)
-  TwoMoves { first: first_move, second: second_move, reading, read_at, quiet_until: read_at }
+  TwoMoves {
+    first: first_move,
+    second: second_move,
+    stop_timeout,
+    shortest,
+    reading,
+    read_at,
+    quiet_until: read_at,
+  }
 }
 
 fn step_lines(edit encoder: QuadratureEncoder, time: Duration, lines: Lines) -> Move? {
@@ -78,17 +90,20 @@ pub fn move_on_counter(
   after: [CounterInput],
   now: Duration,
 ) -> TwoMoves? {
-  claim if result is some(moves) { is_never_against(moves, old encoder.tracker.settings) }
-  claim if result is some(moves) { shows_movement(moves, old encoder.tracker.settings) }
+  claim if result is some(moves) { is_never_against(moves) }
+  claim if result is some(moves) { shows_movement(moves) }
 
   first_move = try step_counter(edit encoder, first.0, first.1)
   _ = try wait_on_counter(edit encoder, between, now, now)
   second_move = try step_counter(edit encoder, second.0, second.1)
-  reading = try wait_on_counter(edit encoder, after, now, now)
+  stop_timeout = encoder.tracker.settings.stop_timeout
+  Wait { reading, shortest } = try wait_on_counter(edit encoder, after, now, now)
   quiet_until = encoder.tracker.sampled_at
   TwoMoves {
     first: first_move,
     second: second_move,
+    stop_timeout,
+    shortest,
     reading,
     read_at: max(now, quiet_until),
     quiet_until,
