@@ -1,7 +1,7 @@
 // The package's rules over whole histories of calls, in terms of what a user reads. This file is
 // only here for its proofs, and users can't import it.
 
-part proofs/homing, proofs/loading, proofs/lost_counts, proofs/moving
+part proofs/homing, proofs/loading, proofs/lost_counts, proofs/moving, proofs/retuning
 
 import ./core/index { Index }
 import ./core/speed { has_faded }

@@ -45,6 +45,10 @@ pub fn load_on_lines(
     }
   }
 
+  widths_on_lines(encoder, now)
+}
+
+fn widths_on_lines(encoder: QuadratureEncoder, now: Duration) -> Widths {
   Widths {
     reading: encoder.reading(now),
     by_position: encoder.spacing(),
@@ -78,6 +82,10 @@ pub fn load_on_counter(
     }
   }
 
+  widths_on_counter(encoder, now)
+}
+
+fn widths_on_counter(encoder: CounterEncoder, now: Duration) -> Widths {
   Widths {
     reading: encoder.reading(now),
     by_position: encoder.spacing(),
