@@ -156,7 +156,7 @@ pub fn wait_on_lines(
 
   spec from = max(now, old encoder.tracker.sampled_at)
   spec to = max(later, encoder.tracker.sampled_at)
-  proof waiting_slows(old encoder.tracker, encoder.tracker, shortest, from, from, to, to)
+  proof speed.never_rises(encoder.tracker.speedometer, from, from, to, to, encoder.tracker.settings)
   Wait { reading: encoder.reading(later), shortest }
 }
 
@@ -202,14 +202,13 @@ pub fn wait_on_counter(
 
   spec from = old encoder.tracker.sampled_at
   spec to = encoder.tracker.sampled_at
-  proof waiting_slows(
-    old encoder.tracker,
-    encoder.tracker,
-    shortest,
+  proof speed.never_rises(
+    encoder.tracker.speedometer,
     max(now, from),
     from,
     max(later, to),
     to,
+    encoder.tracker.settings,
   )
   Wait { reading: encoder.reading(later), shortest }
 }
@@ -227,29 +226,6 @@ spec fn has_only_waited(before: Tracker, after: Tracker, shortest: Shortest) -> 
     and after.direction == before.direction
     and is_same_hardware(after.settings, before.settings)
     and after.sampled_at >= before.sampled_at
-}
-
-proof fn waiting_slows(
-  before: Tracker,
-  after: Tracker,
-  shortest: Shortest,
-  now: Duration,
-  quiet_until: Duration,
-  later: Duration,
-  later_quiet_until: Duration,
-) {
-  require has_only_waited(before, after, shortest), now <= later, quiet_until <= later_quiet_until
-
-  claim has_faded(
-    before.speedometer.speed(now, quiet_until, before.settings),
-    to: after.speedometer.speed(later, later_quiet_until, after.settings),
-  )
-
-  speed.cuts_never_raise(
-    before.speedometer, after.speedometer, now, quiet_until, before.settings, after.settings,
-    shortest.stop_timeout, shortest.window,
-  )
-  speed.never_rises(after.speedometer, now, quiet_until, later, later_quiet_until, after.settings)
 }
 
 // Between two index pulses the shaft makes whole turns, of which the encoder counts all but `lost`.

@@ -349,25 +349,6 @@ pub proof fn never_rises(
   }
 }
 
-// Retuning can only lower the speed that's read at any one time.
-pub proof fn cuts_never_raise(
-  before: Speedometer,
-  after: Speedometer,
-  now: Duration,
-  quiet_until: Duration,
-  settings: Settings,
-  retuned: Settings,
-  stop_timeout: Interval,
-  window: Interval,
-) {
-  require after.is_cut_from(before, stop_timeout, window), retuned.resolution == settings.resolution
-
-  claim has_faded(
-    before.speed(now, quiet_until, settings),
-    to: after.speed(now, quiet_until, retuned),
-  )
-}
-
 // Whether a speed has stayed the same or moved toward zero, without changing its sign.
 pub spec fn has_faded(from: F64, to: F64) -> Bool { 0.0 <= to <= from or from <= to <= 0.0 }
 

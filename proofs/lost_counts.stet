@@ -47,14 +47,11 @@ pub fn index_on_lines(
 
   var encoder = QuadratureEncoder.new(settings, start, lines)
   for (time, next) in lead_in {
-    invariant encoder.tracker.settings == settings and encoder.tracker.index == Index.new()
-
     _ = encoder.update(time, next) catch _ { continue }
   }
 
   first = pulse_on_lines(edit encoder, now)
   for input in inputs {
-    invariant is_same_hardware(encoder.tracker.settings, settings)
     invariant encoder.tracker.index.is_anchored_at(first.before.position, settings)
 
     match input {
