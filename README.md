@@ -69,6 +69,39 @@ a second as 2, 3, 5, 7, 8, 10 has speeds of 2, 1, 2, 2, 1, 2, whatever the `smoo
 demo/main.stet follows a simulated wheel as it creeps, races, slips, stops and backs up. Build it
 with `stet build demo/main.stet -o tmp/demo`, and run `tmp/demo`.
 
+## Retuning while it runs
+
+Either kind of encoder can be given a new `stop_timeout`, `window` and `smoothing` at any moment.
+They have the same ranges as at the start, and the call can't fail. The other settings stay fixed.
+
+```stet
+import local/tachometer { Lines, QuadratureEncoder, Settings }
+
+fn main() {
+  settings = Settings { counts_per_turn: 96 }
+  var axis = QuadratureEncoder.new(settings, 0s, Lines { a: false, b: false })
+  axis.update(100ms, Lines { a: true, b: false })
+
+  // To creep, wait longer for each count and smooth heavily.
+  axis.retune(stop_timeout: 5s, window: 10ms, smoothing: 2s)
+  axis.update(2100ms, Lines { a: true, b: true })
+  Console.print("{axis.reading(2500ms).speed} counts a second")  // 0.5 counts a second
+
+  // To jog, follow quickly. The shaft has already stood for longer than this timeout.
+  axis.retune(stop_timeout: 300ms, window: 4ms, smoothing: 0s)
+  reading = axis.reading(2500ms)
+  Console.print("{reading.speed}, at {reading.position}")  // 0, at 2
+}
+```
+
+- The position, the totals, home and the spacing are kept. The speed goes on, and the next count is
+  timed, counted and smoothed by the new values.
+- A shorter `smoothing` applies in full to the next measurement. A longer one builds up, as it does
+  after a start.
+- A shorter `stop_timeout` or `window` shows in a reading at once. A longer one only shows from the
+  next count that isn't bounce, since the speed never rises without a pulse. Until then the speed
+  fades and ends as it would have. That count can still be timed across the whole of the new timeout.
+
 ## Angle and turns
 
 Home is where the first index pulse came, which on a counter is its latched count. `angle` and `turns`
@@ -196,15 +229,17 @@ For both kinds of encoder, with any settings:
   with no errors, whatever path it took. So steps forward and back cancel, and neither a wrap nor
   learning changes the position.
 - An impossible transition adds one error, and leaves the position and the direction alone.
-- While no pulse arrives, the speed never rises or changes sign, whatever else is passed in. It's
-  zero from the stopping timeout on.
+- While no pulse arrives, the speed never rises or changes sign, whatever else is passed in and
+  however it's retuned. It's zero from the stopping timeout on, which is the shortest that's been in
+  use since the pulse.
 - From the second move on, the speed is never against the latest one, unless that's one count back
   over the mark just crossed, which may be bounce. That ends once no pulse has come for over a
   `window`, which a counter only knows from a later snapshot.
 - Once a move goes the same way as the one before, and later than it, the speed has its sign and
-  isn't zero until the next pulse or the timeout. The exception is if the shaft was seen to stand for
-  the whole timeout between them, which a counter only knows from a snapshot. A snapshot that moves
-  by several counts always gives such a speed, if it's later than the one before.
+  isn't zero until the next pulse or that timeout. The exception is if the shaft was seen to stand
+  between them for the whole timeout that's in use at the second, which a counter only knows from a
+  snapshot. A snapshot that moves by several counts always gives such a speed, if it's later than the
+  one before.
 - A new encoder's first speed is exactly its counts over their time, with nothing loaded. That's for
   its first two counts on the lines, if they go the same way within the timeout, or a first snapshot
   of several counts.
@@ -219,6 +254,8 @@ For both kinds of encoder, with any settings:
   known. `spacing()` then gives its item for the angle at the shaft's position. While the angle is
   unknown, loading makes no difference to how the next sample is measured or learned from.
 - Rehoming, saving and loading never change the position or the totals.
+- Retuning changes neither the spacing nor anything in a reading but `speed` and `method`. Giving the
+  values that are in use changes nothing at all.
 - A turn that's been timed and has a pause never changes the learned spacing, and nor does the turn
   after it. The limit is exact, to the microsecond. Timing the gaps is only tested.
 - A sample is only refused for the reasons above. So is an index pulse, except that the proof allows
@@ -234,6 +271,7 @@ These are only tested, on simulated signals and no real hardware:
 - The value of the speed after the first, that it's finite, its smoothness, how fast it fades, and
   the choice of method. That includes its value with a coarse clock or wide gaps.
 - That bounce adds no speed, and doesn't put off the timeout.
+- How a new `window` and `smoothing` change the speed's value and the method.
 - The learned spacing: which of the turns with no pause it comes from, how they're averaged, how
   it corrects the speed, and when it's forgotten.
 - Which lists can be loaded, how a loaded spacing corrects the speed, and saving what was learned.
