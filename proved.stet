@@ -97,20 +97,23 @@ spec fn is_same_hardware(a: Settings, b: Settings) -> Bool {
   a == Settings { ..b, stop_timeout: a.stop_timeout, window: a.window, smoothing: a.smoothing }
 }
 
-// The shortest timeout and window that have been in use over some time.
-pub data Shortest { stop_timeout: Interval, window: Interval }
-
-fn Shortest.new(settings: Settings) -> Shortest {
-  Shortest { stop_timeout: settings.stop_timeout, window: settings.window }
+fn Tuning.of(settings: Settings) -> Tuning {
+  Tuning {
+    stop_timeout: settings.stop_timeout,
+    window: settings.window,
+    smoothing: settings.smoothing,
+  }
 }
 
-fn Shortest.note(edit self, tuning: Tuning) {
-  @stop_timeout = min(@stop_timeout, tuning.stop_timeout)
-  @window = min(@window, tuning.window)
+fn Tuning.shorten(edit self, other: Tuning) {
+  @stop_timeout = min(@stop_timeout, other.stop_timeout)
+  @window = min(@window, other.window)
+  @smoothing = min(@smoothing, other.smoothing)
 }
 
-// A stretch with no pulse, and the reading at its end.
-pub data Wait { reading: Reading, shortest: Shortest }
+// The reading at the end of a stretch with no pulse, and the shortest values that were in use in
+// it.
+pub data Wait { reading: Reading, shortest: Tuning }
 
 // Starting from any state, passes in the inputs. Unless one of them is a pulse, the speed is then
 // no higher than it was, and is zero if any stopping timeout that was in use has gone by.
@@ -135,9 +138,9 @@ pub fn wait_on_lines(
       and identical(wait.reading, encoder.reading(later))
   }
 
-  var shortest = Shortest.new(encoder.tracker.settings)
+  var shortest = Tuning.of(encoder.tracker.settings)
   for input in inputs {
-    // Without a pulse, all that changes for the speed is how soon it fades and ends.
+    // Without a pulse, only a cut in those values changes what the speed is worked out from.
     invariant has_only_waited(old encoder.tracker, encoder.tracker, shortest)
 
     match input {
@@ -148,7 +151,7 @@ pub fn wait_on_lines(
       :rehome => encoder.rehome()
       :retune(to) => {
         encoder.retune(to.stop_timeout, to.window, to.smoothing)
-        shortest.note(to)
+        shortest.shorten(to)
       }
       :load(widths) => encoder.load_spacing(widths) catch _ { continue }
     }
@@ -182,7 +185,7 @@ pub fn wait_on_counter(
       and identical(wait.reading, encoder.reading(later))
   }
 
-  var shortest = Shortest.new(encoder.tracker.settings)
+  var shortest = Tuning.of(encoder.tracker.settings)
   for input in inputs {
     invariant has_only_waited(old encoder.tracker, encoder.tracker, shortest)
 
@@ -194,7 +197,7 @@ pub fn wait_on_counter(
       :rehome => encoder.rehome()
       :retune(to) => {
         encoder.retune(to.stop_timeout, to.window, to.smoothing)
-        shortest.note(to)
+        shortest.shorten(to)
       }
       :load(widths) => encoder.load_spacing(widths) catch _ { continue }
     }
@@ -215,12 +218,14 @@ pub fn wait_on_counter(
 
 fn is_pulse(counts: Int?) -> Bool { counts is some(moved) and moved != 0 }
 
-spec fn is_timed_out(tracker: Tracker, shortest: Shortest, now: Duration) -> Bool {
+spec fn is_timed_out(tracker: Tracker, shortest: Tuning, now: Duration) -> Bool {
   now - tracker.sampled_at >= shortest.stop_timeout
 }
 
-spec fn has_only_waited(before: Tracker, after: Tracker, shortest: Shortest) -> Bool {
-  after.speedometer.is_cut_from(before.speedometer, shortest.stop_timeout, shortest.window)
+spec fn has_only_waited(before: Tracker, after: Tracker, shortest: Tuning) -> Bool {
+  after.speedometer.is_cut_from(
+    before.speedometer, shortest.stop_timeout, shortest.window, shortest.smoothing,
+  )
     and shortest.stop_timeout <= min(before.settings.stop_timeout, after.settings.stop_timeout)
     and shortest.window <= min(before.settings.window, after.settings.window)
     and after.direction == before.direction

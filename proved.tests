@@ -13,7 +13,7 @@ test "a wait on either encoder ends in a reading" {
 
 test "a wait on either encoder can be retuned, and notes the shortest values" {
   cut = Tuning { stop_timeout: 300ms, window: 1s, smoothing: 0s }
-  shortest = Shortest { stop_timeout: 300ms, window: 10ms }
+  shortest = Tuning { ..cut, window: 10ms }
   var lines = QuadratureEncoder.new(options, 0s, lines_at(0))
   expect wait_on_lines(edit lines, [:retune(cut)], 0s, 2s)?.shortest == shortest
 

@@ -5,7 +5,7 @@
 // only tighten it.
 
 import ./pulse { Direction, Distance, Magnitude, Pulse, Stride, Travel, min_distance }
-import ./settings { Interval, Settings }
+import ./settings { Interval, Settings, TimeConstant }
 
 // Timing measures the speed at every pulse. Counting adds pulses up for a window, which it starts
 // and ends on a pulse, so that no fraction of a count is left over.
@@ -272,23 +272,22 @@ pub spec fn Speedometer.is_within(self, settings: Settings) -> Bool {
     and run.memory <= settings.smoothing
 }
 
-// Whether this is `before`, after retunings whose shortest timeout and window were these.
+// Whether this is `before`, after retunings whose shortest values were these.
 pub spec fn Speedometer.is_cut_from(
   self,
   before: Speedometer,
   stop_timeout: Interval,
   window: Interval,
+  smoothing: TimeConstant,
 ) -> Bool {
   run = @run else return before.run is none
   last = before.run else return false
-  run.stop_timeout == min(last.stop_timeout, stop_timeout)
-    and run.window == min(last.window, window)
-    and identical(run, Run {
-      ..last,
-      stop_timeout: run.stop_timeout,
-      window: run.window,
-      memory: run.memory,
-    })
+  identical(run, Run {
+    ..last,
+    stop_timeout: min(last.stop_timeout, stop_timeout),
+    window: min(last.window, window),
+    memory: min(last.memory, smoothing),
+  })
 }
 
 // Whether the latest count went this way, and came no later than this time.

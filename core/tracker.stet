@@ -256,7 +256,7 @@ pub spec fn Tracker.is_retuned_from(
   smoothing: TimeConstant,
 ) -> Bool {
   @settings == Settings { ..before.settings, stop_timeout, window, smoothing }
-    and @speedometer.is_cut_from(before.speedometer, stop_timeout, window)
+    and @speedometer.is_cut_from(before.speedometer, stop_timeout, window, smoothing)
     and identical(self, Tracker { ..before, settings: @settings, speedometer: @speedometer })
 }
 

@@ -11,7 +11,7 @@ pub data TwoMoves {
   second: Move,
   // The timeout that was in use at the second, and the shortest values from then on.
   stop_timeout: Interval,
-  shortest: Shortest,
+  shortest: Tuning,
   reading: Reading,
   // The time that the reading is for, and how long it's known that no pulse came until.
   read_at: Duration,
