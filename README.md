@@ -223,53 +223,55 @@ more, which only loading, saving and `spacing()` go through.
 
 ## What's proved
 
-For both kinds of encoder, with any settings:
+These hold for both kinds of encoder, with any settings. A *move* is a sample that changes the
+position, even by bounce. A counter only sees that the shaft has stood still from a later snapshot.
 
-- If no sample skips too far, the position is exactly how far the shaft is from where it began,
-  with no errors, whatever path it took. So steps forward and back cancel, and neither a wrap nor
-  learning changes the position.
+- If each sample is within one count of the last, or under half the range on a counter, the position
+  is exactly how far the shaft is from where it began, with no errors. So steps forward and back
+  cancel, and neither a wrap nor learning changes the position. A longer jump can go unnoticed.
 - An impossible transition adds one error, and leaves the position and the direction alone.
-- While no pulse arrives, the speed never rises or changes sign, whatever else is passed in and
-  however it's retuned. It's zero from the stopping timeout on, which is the shortest that's been in
-  use since the pulse.
-- From the second move on, the speed is never against the latest one, unless that's one count back
-  over the mark just crossed, which may be bounce. That ends once no pulse has come for over a
-  `window`, which a counter only knows from a later snapshot.
-- Once a move goes the same way as the one before, and later than it, the speed has its sign and
-  isn't zero until the next pulse or that timeout. The exception is if the shaft was seen to stand
-  between them for the whole timeout that's in use at the second, which a counter only knows from a
-  snapshot. A snapshot that moves by several counts always gives such a speed, if it's later than the
-  one before.
+- Between moves, the speed never rises or changes sign, whatever else is passed in and however it's
+  retuned. It's zero once the stopping timeout has gone by. That's the shortest timeout that's been in
+  use since the last move, so retuning to a longer one doesn't put it off.
+- From the second move on, the speed is never against the latest one. The exception is one count back
+  over the mark just crossed, which may be bounce. The speed can then keep its old sign, until the
+  shaft is seen to stand for over a `window`.
+- A move that goes the same way as the one before, and is later than it, gives a speed in that
+  direction, unless the shaft was seen to stand between them for the whole of the present timeout. A
+  snapshot of several counts always gives one, if it's later than the snapshot before. That speed
+  can't reach zero before the next move or the stopping timeout.
 - A new encoder's first speed is exactly its counts over their time, with nothing loaded. That's for
   its first two counts on the lines, if they go the same way within the timeout, or a first snapshot
   of several counts.
-- At an index pulse, say that `position` plus `lost_counts` is off by under half a turn, counting
-  from the first index pulse. Then `index_pulse` returns exactly that error, or 0 if it's within the
-  tolerance, whatever was passed in before. So it reports none if none were lost. What it returns is
-  added to `lost_counts`, and counted in `index_mismatches` unless it's 0.
-- Whatever is passed in, `angle` and `index_overdue` are as this page says. So is `turns`, until an
-  index pulse follows a rehoming. That pulse leaves home nearest it, or behind it on a tie.
+- `index_pulse` returns exactly how far `position + lost_counts` has drifted from the shaft since the
+  first index pulse, or 0 if that's within the tolerance. This needs the drift to be under half a
+  turn, and those two pulses to come at exactly the same place on the wheel. A wide index or a stray
+  pulse can hide a loss, or show a false one.
+- What `index_pulse` returns is added to `lost_counts`, and counted in `index_mismatches` unless it's 0.
+- Whatever is passed in, `angle` and `index_overdue` follow the rules under "Angle and turns" and
+  "What you read". So does `turns`, until an index pulse follows a rehoming. That pulse leaves home
+  nearest it, or behind it on a tie.
 - The angle at which an accepted index pulse came is then within `index_tolerance` of a whole turn.
 - Once a list is loaded, and until another is, saving gives that list, scaled, whenever the angle is
   known. `spacing()` then gives its item for the angle at the shaft's position. While the angle is
   unknown, loading makes no difference to how the next sample is measured or learned from.
 - Rehoming, saving and loading never change the position or the totals.
-- Retuning changes neither the spacing nor anything in a reading but `speed` and `method`. Giving the
+- Retuning keeps the spacing, and everything in a reading except `speed` and `method`. Giving the
   values that are in use changes nothing at all.
 - A turn that's been timed and has a pause never changes the learned spacing, and nor does the turn
   after it. The limit is exact, to the microsecond. Timing the gaps is only tested.
-- A sample is only refused for the reasons above. So is an index pulse, except that the proof allows
-  for a refusal once `lost_counts` is within half a turn of overflowing. A call that's refused
-  changes nothing.
-- No call panics, short of running out of memory, and the speed is never NaN. Some indexes and ranges
-  are still checked at run time, but they're proved never to fail. That doesn't cover making the
-  arguments: a setting or a modulus that's out of range, such as `counts_per_turn: 0`, panics in your
-  own code, so check one that comes from outside.
+- A sample is only refused for the reasons under "What you read". So is an index pulse, except that
+  the proof allows for a refusal once `lost_counts` is within half a turn of overflowing. A call
+  that's refused changes nothing.
+- No call panics, short of running out of memory, and the speed is never NaN. But a setting or a
+  modulus that's out of range panics in your own code, before the call. That includes a `window` of
+  `0s` for `retune`, so check any value that comes from outside.
 
 These are only tested, on simulated signals and no real hardware:
 
 - The value of the speed after the first, that it's finite, its smoothness, how fast it fades, and
-  the choice of method. That includes its value with a coarse clock or wide gaps.
+  the choice of method. With a coarse clock or wide gaps that aren't learned, the tests mostly use
+  fast pulses or a long `smoothing`. Without those it can read far too high (see REVIEWS.md).
 - That bounce adds no speed, and doesn't put off the timeout.
 - How a new `window` and `smoothing` change the speed's value and the method.
 - The learned spacing: which of the turns with no pause it comes from, how they're averaged, how
