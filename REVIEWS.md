@@ -58,3 +58,66 @@ README.md or NOTES.md gives the rule behind each of these, but they could hurt a
   at 0, 50 (the stray) and 100 leave `lost_counts` at 100 and `turns` at 2, after one turn with no loss.
 - **A counter whose snapshots stop keeps its full speed until the timeout.** After snapshots of 500 and
   1000, at 10 and 20ms, it still reads 50,000 at 1019ms.
+
+## 2027-01-09, at c4c2515
+
+This looked where the review above didn't. No code has changed since then, so its bugs still stand.
+
+Tried, through a program that adds the package and isn't committed:
+- 2 million counts of random movement, each compared with and without contact bounce. The speeds were
+  the same if the shaft only turned round after a stop. Turning round sooner found bug 1.
+- An index line that races with a count, in both directions. That found bug 2.
+- 3,000 counters with a loaded spacing, through wraps, turns round, errors, slips, and pulses latched
+  ahead of the snapshot or behind it. The speeds, angles and saved lists were all right.
+- Steady shafts polled every 100us to 250ms, evenly or not, with a smoothing of five polls or more.
+  The mean speed was within about 3%, and each reading within about 16%.
+- Noise, missing teeth, very small and very large turns, and a day's running. See the last list.
+- The package's own tests as JavaScript and as Wasm, which pass.
+
+Each input below uses the two lines, 96 counts in a turn and otherwise the default settings, unless it
+says otherwise. It starts at time 0.
+
+### Bugs
+
+**1. Contact bounce as the shaft turns round multiplies the speed.**
+- Input: go forward 10 counts of 4ms each. Step back to position 9 at 240ms. The contact bounces, to 10
+  at 241.5ms and to 9 at 243ms. Step back to 8 at 244ms, and go on back at 4ms a count. Read at 244ms.
+- Right answer: -250, by `:timing`. README.md says that "bounce or vibration over one mark adds no
+  speed", and this bounce is well within the `window`. It does read -250 without the two bounce
+  samples, or with them if the shaft first rests for 2s.
+- What it did: it read -1000, by `:counting`, until 256ms. With a `window` of 100ms, as README.md
+  advises for a knob with detents, it read -1000 until 344ms, which is for 25 counts. A counter that's
+  read every 100us reads -1000 too. In the random runs, bounce made the speed up to 7 times as high.
+
+**2. With the `index_tolerance` that README.md advises, a sound index reports lost counts.**
+- Input: the index is high at position 10 alone, so it rises together with a count, and its pulse is
+  passed in just before that count. README.md asks for "at least 1 if it can race with a count", so
+  `index_tolerance` is 1. At 10ms a count, go forward 9, give the pulse, and go forward 2. Then turn
+  round, give the pulse, and go back 1.
+- Right answer: the second pulse returns 0, since no count was lost (rule 5 in NOTES.md).
+- What it did: it returned -2, and left `lost_counts` at -2 and `index_mismatches` at 1. In a longer
+  run, the first pulse after each turn round was a mismatch, and the learned spacing was thrown away.
+  An index 4 counts wide, with the advised tolerance of 4, reports -5. The encoder keeps to the
+  tolerance that it's given, and with 2 and 5 it reports nothing, so it's the advice that falls short.
+
+### For the owner to decide
+
+README.md or NOTES.md gives the rule behind each of these, but they could hurt a user.
+
+- **Noise of one count either way defeats any `smoothing`,** since the speed takes the sign of each turn
+  round (rule 8). A counter is read every 1ms, and moves one count in every ten snapshots, a true 100.
+  Add 0, 1, 0 and -1 to its snapshots in turn. Even with a smoothing of 2s it reads from -1000 to 1000,
+  and the readings average 300. At rest, the same noise also reads from -1000 to 1000.
+- **Missing teeth aren't learned on the two lines,** though README.md says that two are within the limit.
+  That holds at one count a tooth, as in the tests. With two sensors a tooth is four counts, so one
+  missing tooth leaves a gap of five, and two a gap of nine. A 60-2 wheel (232 counts in a turn) at
+  1.2s a turn had learned nothing after 20 turns, and a true 193 read from 29 to 200.
+- **With four counts in a turn or fewer, nothing is ever a pause,** since no gap can take over four times
+  the average. A dosing pump has 4, which take 900, 25, 25 and 25ms. After five turns it reads 4.1 both
+  while it moves at 40 and while it waits. A steady turn at 40 then reads 84, 5.9, 4.9 and 4.5.
+- **One glitch on a line makes a moving shaft read as still.** Go forward 10 counts of 100ms. At 1001ms
+  the line that's next to change flips for 2us. A true 10 reads 57 at 1004ms and 0 at 1051ms, and then
+  20 and 5.5 at the next two counts.
+- **A huge `counts_per_turn` takes memory for as long as the shaft runs,** as a user might give for a
+  flow meter or a scale that has no turn. With `Int.max_value()`, a day at 1000 counts a second took
+  660 MB, against 13 MB with 96.
