@@ -1,7 +1,7 @@
 // A knob with detents gives a wide gap and then a bunch of quick counts, over and over.
 import random
 import tachometer { Reading, Settings }
-import ./signals { Rig }
+import ./signals { CounterRig, Rig }
 
 const settings = Settings { counts_per_turn: 96, window: 100ms }
 
@@ -42,4 +42,61 @@ test "a knob that's turned by an unsteady hand reads its true speed on average" 
   readings = readings_through(edit rig, times, 1)
   average = readings.sum(reading => reading.speed) / F64(readings.size)
   expect (average * rig.now.float_seconds() / 2400.0).is_near(1.0, 0.1)
+}
+
+// A wide gap that's within the window, and then counts that each take under a quarter as long, and
+// less time in all.
+data Knob {
+  window_ms: Int where 5 <= it <= 200,
+  gap_percent: Int where 10 <= it <= 100,
+  quick_counts: Int where 1 <= it <= 7,
+  quick_percents: [Percent; 7],
+}
+
+type Percent = Int where 0 <= it <= 99
+
+fn Knob.times(self) -> List<Duration> {
+  gap = @window_ms * @gap_percent * 10us
+  longest = gap / max(4, @quick_counts)
+  [gap] + @quick_percents[..@quick_counts].map(percent => longest * percent / 100)
+}
+
+type SmoothingMs = Int where 0 <= it <= 60
+
+test "any knob within the limit settles at its true speed, whatever came before" (
+  knob: Knob,
+  lead_in_ms: List<u8>,
+  smoothing_ms: SmoothingMs,
+  is_forward: Bool,
+) {
+  way = if is_forward { 1 } else { -1 }
+  window = knob.window_ms * 1ms
+  tuned = Settings { ..settings, window, smoothing: smoothing_ms * 1ms, learns_spacing: false }
+  var lines = Rig.new(tuned), counter = CounterRig.new(tuned)
+  for ms in lead_in_ms {
+    lines.jump(way, after: Int(ms) * 1ms)
+    counter.watched_jump(way, after: Int(ms) * 1ms)
+  }
+
+  times = knob.times()
+  speed = F64(way * times.size) * 1e6 / F64(times.sum(time => time.micros()))
+  settled_at = lines.now + 6 * window + 25 * tuned.smoothing
+  var method_changes = 0
+  while lines.now < settled_at + 10 * window {
+    for time in times {
+      before = lines.reading(after: time)
+      lines.jump(way, after: time)
+      counter.watched_jump(way, after: time)
+      if lines.now < settled_at { continue }
+
+      for reading in [before, lines.reading(), counter.reading()] {
+        expect (reading.speed / speed).is_near(1.0, 0.01)
+      }
+
+      method_changes += Int(lines.reading().method != before.method)
+    }
+  }
+
+  // A speed that settles just on a threshold may cross it late, but never goes back and forth.
+  expect method_changes <= 1
 }
