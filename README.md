@@ -192,7 +192,7 @@ its count is out of range, a latched index is exactly half the range away, or a 
 |-|-|-|
 | `counts_per_turn` | | With two lines, four times the pulses that one line gives in a turn. |
 | `stop_timeout` | `1s` | The speed is zero after this long with no pulse. For a counter, allow for the time between snapshots too. |
-| `window` | `10ms` | How long fast pulses are counted for, and how long bounce is ridden out. |
+| `window` | `10ms` | How long fast pulses are counted for, and how long bounce is ridden out. For a knob, make it longer than the gap between detents takes. |
 | `smoothing` | `20ms` | The speed filter's time constant, or `0s` for none. For a counter, use several times the time between snapshots. |
 | `index_tolerance` | `0` | How many counts apart two index pulses can be with nothing lost. Use the index's width if it's over one count, and at least 1 if it can race with a count. Saving and loading need 0. |
 | `learns_spacing` | `true` | Turn it off if the speed really varies alike in every turn, as a crank's does, or the shaft hesitates at the same place in each, too briefly to count as a pause (see below). |
@@ -207,6 +207,17 @@ its count is out of range, a latched index is exactly half the range away, or a 
 - So until it's learned, a gap of over twice the average makes the speed dip, as with missing teeth
   or a knob's detents. It comes back with the quicker pulses after the gap. For no dip, make `window`
   longer than such a gap takes.
+- After a gap that's within the `window`, counts that are over four times as quick are a *bunch*.
+  Neither method ends a measurement in a bunch, so a knob is measured over whole detents. A bunch
+  lasts no longer than the gap before it did, so a real leap in speed shows up to that much later.
+- That's the limit for a knob. It reads true if its gap is within the `window`, and each quick count
+  takes under a quarter as long as the gap, and less in all. A counter has to be read often enough to
+  show that. Softer detents look like changes of pace: 60, 15, 15 and 15ms average 52, for a true 38.
+- Once a knob's gap outlasts the `window`, its quick counts are measured on their own. Their speed is
+  held for a `window` and then fades, so it reads too fast, and the method can change at each detent.
+  With a 100ms `window`, counts of 120, 4, 4 and 4ms read from 9 to 93 and average 79, for a true 30.
+  So choose the `window` for the slowest turning. A learned or loaded spacing also mends this, and a
+  `smoothing` of many detents mends the average.
 - Spacing is learned from two steady turns in a row, and from then on corrects the speed at any pace
   and in both directions. It's learned afresh after an error or a misplaced index.
 - A turn has a pause if one of its gaps takes more than four times that turn's average gap, the

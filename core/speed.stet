@@ -20,6 +20,14 @@ const stop_counting_below = 4.0
 // any jitter or unevenness would make a steady speed dip before each late pulse.
 const overdue_gaps = 2.0
 
+// A count is bunched if it's over this many times as quick as the gap that came before the bunch.
+const bunch_ratio = 4.0
+
+// The move from one new mark to the next.
+data Gap { ended_at: Duration, took: Duration = 0s, distance: Distance = 1.0 }
+
+fn Gap.micros_per_count(self) -> F64 { F64(@took.micros()) / @distance }
+
 // A stretch of movement in one direction, with no stop.
 type Run {
   heading: Direction,
@@ -30,6 +38,8 @@ type Run {
   is_behind_mark: Bool = false,
   // The distance from that mark to the next.
   next_gap: Distance = 1.0,
+  // The latest gap that wasn't part of a bunch.
+  lead: Gap,
   // The travel that hasn't been measured yet, and when it began.
   pending_since: Duration,
   pending_distance: Magnitude = 0.0,
@@ -122,6 +132,7 @@ fn Run.new(heading: Direction, time: Duration, settings: Settings) -> Run {
     heading,
     reached_at: time,
     crossed_at: time,
+    lead: Gap { ended_at: time },
     pending_since: time,
     stop_timeout: settings.stop_timeout,
     window: settings.window,
@@ -162,6 +173,11 @@ fn Run.advance(edit self, pulse: Pulse, stride: Stride, settings: Settings) {
   }
 
   @catch_up(pulse.quiet_until - @reached_at, settings)
+
+  gap = Gap { ended_at: pulse.time, took: pulse.time - @reached_at, distance: stride.distance }
+  is_bunched = @is_bunched(gap, settings)
+  if not is_bunched { @lead = gap }
+
   @reached_at = pulse.time
   @crossed_at = pulse.time
   @is_behind_mark = false
@@ -175,13 +191,26 @@ fn Run.advance(edit self, pulse: Pulse, stride: Stride, settings: Settings) {
     :counting => elapsed >= settings.window
   }
 
-  if is_due {
+  if not is_due { return }
+
+  // A measurement waits for a pulse that's fit to end it, as long as there's a speed to show.
+  if @estimate > 0.0 and is_bunched {
+    @give_back(elapsed)
+  } else {
     @measure(elapsed, settings)
 
     // A counter can't be counted over less than the time between its snapshots.
     window = max(settings.window, pulse.blind_time())
     @method = next_method(@method, counts_in_window: @estimate * window.float_seconds())
   }
+}
+
+// Whether a gap is one of the quick ones after a wide one, as at a knob's detent. Measuring only
+// where a wide gap ends takes in whole detents. The shaft may really have sped up, so a bunch lasts
+// no longer than its wide gap did, which has to be within the time that a speed is held for anyway.
+fn Run.is_bunched(self, gap: Gap, settings: Settings) -> Bool {
+  gap.ended_at - @lead.ended_at < @lead.took <= @hold_time(settings)
+    and bunch_ratio * gap.micros_per_count() < @lead.micros_per_count()
 }
 
 // Goes on from the speed that a silence has left, so that a lone pulse after a sudden halt doesn't
@@ -197,15 +226,22 @@ fn Run.catch_up(edit self, silence: Duration, settings: Settings) {
 // intervals from pulling the average up.
 fn Run.measure(edit self, elapsed: Interval, settings: Settings) {
   @average = blend(@average, @memory, @pending_distance, elapsed)
-
-  // A silence may only have been a wide gap. So what it took off the estimate is given back, as
-  // far as the latest pulses bear that out.
-  latest = @pending_distance / elapsed.float_seconds()
-  @estimate = max(blend(@estimate, @memory, @pending_distance, elapsed), min(latest, @average))
+  @estimate = blend(@estimate, @memory, @pending_distance, elapsed)
+  @give_back(elapsed)
 
   @memory = min(@memory + elapsed, settings.smoothing)
   @pending_since = @reached_at
   @pending_distance = 0.0
+}
+
+// A silence may only have been a wide gap. So what it took off the estimate is given back, as far
+// as the pending travel bears that out.
+fn Run.give_back(edit self, elapsed: Interval) {
+  claim @estimate >= old @estimate
+
+  prove 1e-7 <= elapsed.float_seconds() <= 1e13
+  latest = @pending_distance / elapsed.float_seconds()
+  @estimate = max(@estimate, min(latest, @average))
 }
 
 // The average speed over `memory` at the estimate, and then `elapsed` in which to go the distance.

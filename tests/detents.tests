@@ -100,3 +100,46 @@ test "any knob within the limit settles at its true speed, whatever came before"
   // A speed that settles just on a threshold may cross it late, but never goes back and forth.
   expect method_changes <= 1
 }
+
+// The speed after a count that takes `gap`, and then some that take `quick` each.
+fn speed_after_bunch(gap: Duration, counts: Int, quick: Duration) -> F64 {
+  var rig = Rig.new(Settings { ..settings, smoothing: 0s })
+  rig.turn(3, gap)
+  rig.turn(counts, quick)
+  rig.reading().speed
+}
+
+test "a count is only bunched if it takes under a quarter as long as the gap" {
+  expect speed_after_bunch(80ms, 1, quick: 20ms - 1us) == 12.5
+  expect speed_after_bunch(80ms, 1, quick: 20ms) == 50.0
+}
+
+test "a count is only bunched after a gap that's within the window" {
+  expect speed_after_bunch(100ms, 1, quick: 4ms) == 10.0
+  expect speed_after_bunch(100ms + 1us, 1, quick: 4ms) == 250.0
+}
+
+test "a shaft that has really sped up shows it once the bunch has lasted as long as the gap" {
+  expect speed_after_bunch(80ms, 19, quick: 4ms) == 12.5
+  expect speed_after_bunch(80ms, 20, quick: 4ms) == 250.0
+}
+
+test "a knob whose gap outlasts the window reads too fast, until its spacing is learned" {
+  var rig = Rig.new(settings)
+  readings = readings_through(edit rig, detents(40, gap: 120ms), 1)
+  expect (readings.sum(reading => reading.speed) / F64(readings.size)).is_near(78.7, 0.1)
+
+  _ = readings_through(edit rig, detents(20, gap: 120ms), 1)
+  for reading in readings_through(edit rig, detents(10, gap: 120ms), 1) {
+    expect reading.speed.is_near(4.0 / 0.132, 1e-6)
+  }
+}
+
+test "a bunch gives back what a silence took off, though it isn't measured yet" {
+  var rig = Rig.new(Settings { counts_per_turn: 6, smoothing: 1s, learns_spacing: false })
+  for _ in 0..100 {
+    for (counts, each_takes) in [(1, 16ms), (1, 4ms), (4, 250us)] { rig.turn(counts, each_takes) }
+  }
+
+  expect (rig.reading().speed * 0.021 / 6.0).is_near(1.0, 0.02)
+}
