@@ -46,3 +46,88 @@ test "bounce as the shaft goes on after a step back doesn't change the speed" {
   steps.extend([(500ms, -1), (1200ms, 1), (1_201_500us, -1), (1203ms, 1), (1204ms, 1)])
   expect speeds_on_lines(settings, steps).last() == 250.0
 }
+
+test "a snapshot that holds the end of the bounce and the next count adds no speed" {
+  way = each(1, -1)
+  var rig = CounterRig.new(settings)
+  rig.jump(10 * way, after: 40ms)
+  rig.jump(-way, after: 200ms)
+  rig.jump(way, after: 2ms)
+  rig.jump(-2 * way, after: 2ms)
+  expect rig.reading().speed == F64(-250 * way)
+}
+
+test "a snapshot that turns round is timed from the count before it, and not from its bounce" {
+  way = each(1, -1)
+  var rig = CounterRig.new(settings)
+  rig.jump(10 * way, after: 40ms)
+  rig.jump(-way, after: 1ms)
+  rig.jump(way, after: 1ms)
+  rig.jump(-3 * way, after: 18ms)
+  expect rig.reading().speed == F64(-100 * way)
+}
+
+// A true count, after which the contact opens and closes again some times. That's over within the
+// window, and before the next count.
+data Count {
+  turns_round: Bool,
+  wait_ms: Int where 1 <= it <= 30,
+  is_after_rest: Bool,
+  bounces: Int where 0 <= it <= 3,
+  bounce_percent: Int where 1 <= it <= 100,
+}
+
+fn Count.wait(self) -> Duration {
+  @wait_ms * 1ms + if @is_after_rest { 600ms } else { 0s }
+}
+
+// Makes the counts on two encoders, one with their bounce and one without, and compares the speeds
+// at each. A count that turns round waits for `turn_wait` longer.
+fn compare_with_bounce(
+  counts: [Count],
+  window: Duration,
+  turn_wait: Duration,
+  check: fn(F64, F64),
+) {
+  tuned = Settings { ..settings, window, learns_spacing: false }
+  var clean = Rig.new(tuned), bouncy = Rig.new(tuned), way = 1
+  for i, count in counts {
+    if count.turns_round { way = -way }
+    clean.jump(way, after: count.wait() + turn_wait * Int(count.turns_round))
+    bouncy.jump(way, after: clean.now - bouncy.now)
+    check(clean.reading().speed, bouncy.reading().speed)
+
+    next = counts.get(i + 1) else return
+    bounce_time = min(window, next.wait() - 1us) * count.bounce_percent / 100
+    for _ in 0..count.bounces {
+      for step in [-way, way] { bouncy.jump(step, after: bounce_time / (2 * count.bounces)) }
+    }
+  }
+}
+
+type WindowMs = Int where 1 <= it <= 100
+
+test "bounce changes no speed if the shaft rests for over a window before it turns round" (
+  counts: List<Count>,
+  window_ms: WindowMs,
+) {
+  window = window_ms * 1ms
+  compare_with_bounce(counts, window, turn_wait: 2 * window, (clean, bouncy) => {
+    expect bouncy == clean
+  })
+}
+
+test "however soon the shaft turns round, bounce adds nothing to the speed that it leaves at" (
+  lead_in: List<Count>,
+  turn: Count,
+  next: Count,
+  window_ms: WindowMs,
+) {
+  counts = lead_in.map(count => Count { ..count, turns_round: false })
+    + [Count { ..turn, turns_round: true }, Count { ..next, turns_round: false }]
+  compare_with_bounce(counts, window_ms * 1ms, turn_wait: 0s, (clean, bouncy) => {
+    expect bouncy.abs() <= clean.abs()
+      and (bouncy > 0.0) == (clean > 0.0)
+      and (bouncy < 0.0) == (clean < 0.0)
+  })
+}
