@@ -4,6 +4,9 @@
 - Should a longer `stop_timeout` or `window` show in a reading before the next count? Retuning takes
   no time, so the encoder can't tell whether a lower speed has been read already, and raising that
   would break rule 3. So for now only shorter ones show at once. Retuning with a time would allow more.
+- Should a count give a speed if it's within the timeout of the last bounce, but not of the count that
+  bounced? Without the bounce it gives none, so rule 16 says no, but rule 8 says yes. Rule 8 is kept.
+  The count is timed from before the bounce, so that's at most one count in a timeout.
 
 ## Rules that must always hold
 1. Valid steps forward and back cancel exactly, however often a counter wraps.
@@ -24,6 +27,7 @@
 13. Rehoming, saving and loading never change the position or the totals.
 14. Retuning never changes the position, the totals, the angle, the turns or the spacing.
 15. Retuning to the values that are in use changes no answer.
+16. Contact bounce that's over within a `window` adds no speed, whichever way the shaft goes on.
 
 ## Other rules
 - Samples may share a timestamp. One that's older than the sample before it is refused.
@@ -34,6 +38,9 @@
   pause. So 100 counts in 10ms after 890ms at rest read 111 and not 10,000, for one snapshot.
 - Crossing one mark back and forth isn't progress, and doesn't put off the stopping timeout. If the
   shaft is still behind that mark a `window` after reaching it, the speed is zero.
+- Crossings of a mark that go the same way, each within a `window` of the last, are one spell. A count
+  after a turn round or a stop is timed from the first crossing of the latest spell. But a spell of
+  over three windows is vibration and not bounce, and then it's timed from the last.
 - No pulse is overdue until a `window` after the last one, or twice the `resolution` if that's longer.
 - A bunch can follow a gap of up to that long too. Its counts are compared with that gap by their time
   for each count of width, so gaps whose spacing is learned or loaded don't make one.

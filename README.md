@@ -203,7 +203,7 @@ its count is out of range, a latched index is exactly half the range away, or a 
 - Slow pulses are each timed. At 8 counts in a window it changes to counting, and below 4 it changes
   back. A window starts and ends on a pulse, so no fraction of a count is lost.
 - Once a pulse is overdue, the speed is at most two gaps in the time since the last one, so it fades
-  until the timeout. Bounce or vibration over one mark adds no speed.
+  until the timeout.
 - So until it's learned, a gap of over twice the average makes the speed dip, as with missing teeth
   or a knob's detents. It comes back with the quicker pulses after the gap. For no dip, make `window`
   longer than such a gap takes.
@@ -218,6 +218,11 @@ its count is out of range, a latched index is exactly half the range away, or a 
   With a 100ms `window`, counts of 120, 4, 4 and 4ms read from 9 to 93 and average 79, for a true 30.
   So choose the `window` for the slowest turning. A learned or loaded spacing also mends this, and a
   `smoothing` of many detents mends the average.
+- Contact bounce that's over within a `window` adds no speed, whichever way the shaft goes on, since
+  the next count is timed from before it. If the shaft turns round within a `window` of earlier bounce,
+  that's taken for part of it, and the first speed back reads low.
+- Rocking over one mark gives no speed of its own. If it goes on for over three windows and the shaft
+  then leaves the other way, or after the timeout, that's timed from the very last crossing.
 - Spacing is learned from two steady turns in a row, and from then on corrects the speed at any pace
   and in both directions. It's learned afresh after an error or a misplaced index.
 - A turn has a pause if one of its gaps takes more than four times that turn's average gap, the
@@ -283,7 +288,7 @@ These are only tested, on simulated signals and no real hardware:
 - The value of the speed after the first, that it's finite, its smoothness, how fast it fades, and
   the choice of method. With a coarse clock or wide gaps that aren't learned, the tests mostly use
   fast pulses or a long `smoothing`. Without those it can read far too high (see REVIEWS.md).
-- That bounce adds no speed, and doesn't put off the timeout.
+- That bounce adds no speed, and doesn't put off the timeout. NOTES.md has the edge cases.
 - How a new `window` and `smoothing` change the speed's value and the method.
 - The learned spacing: which of the turns with no pause it comes from, how they're averaged, how
   it corrects the speed, and when it's forgotten.

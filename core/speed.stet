@@ -4,6 +4,7 @@
 // limit falls as the silence grows, which is why the speed can't rise between pulses. Retuning can
 // only tighten it.
 
+import ./crossings { Crossings }
 import ./pulse { Direction, Distance, Magnitude, Pulse, Stride, Travel, min_distance }
 import ./settings { Interval, Settings, TimeConstant }
 
@@ -33,8 +34,8 @@ type Run {
   heading: Direction,
   // When the furthest mark was reached.
   reached_at: Duration,
-  // When that mark was last crossed, which is later if the shaft has rocked over it since.
-  crossed_at: Duration,
+  // When that mark was crossed, both then and as the shaft has rocked over it since.
+  crossings: Crossings,
   is_behind_mark: Bool = false,
   // The distance from that mark to the next.
   next_gap: Distance = 1.0,
@@ -79,7 +80,7 @@ pub fn Speedometer.update(edit self, pulse: Pulse, travel: Travel, settings: Set
   // A lone count has only the one before it to be timed from, so it takes a stop that was really
   // seen to give that up. It may have come at any time since the last sample.
   silent_until = if pulse.is_single() { pulse.quiet_until } else { pulse.time }
-  if edit @run is some(run) and silent_until - run.crossed_at < settings.stop_timeout {
+  if edit @run is some(run) and silent_until - run.crossings.last_at() < settings.stop_timeout {
     run.follow(pulse, travel, settings)
   } else if travel is :new_mark(stride) and not pulse.is_single() {
     var started = Run.new(pulse.direction(), pulse.quiet_until, settings)
@@ -131,7 +132,7 @@ fn Run.new(heading: Direction, time: Duration, settings: Settings) -> Run {
   Run {
     heading,
     reached_at: time,
-    crossed_at: time,
+    crossings: Crossings.new(time),
     lead: Gap { ended_at: time },
     pending_since: time,
     stop_timeout: settings.stop_timeout,
@@ -144,7 +145,7 @@ fn Run.follow(edit self, pulse: Pulse, travel: Travel, settings: Settings) {
 
   // Bounce and vibration cross one mark over and over. Timing that would give a huge speed.
   :new_mark(stride) = travel else {
-    @crossed_at = pulse.time
+    @crossings.cross_back(pulse.time, settings.window)
     @is_behind_mark = pulse.direction() != @heading
     return
   }
@@ -153,10 +154,22 @@ fn Run.follow(edit self, pulse: Pulse, travel: Travel, settings: Settings) {
   @stop_timeout = settings.stop_timeout
   @window = settings.window
   if pulse.direction() != @heading or @has_stopped(pulse.time) {
-    self = Run.new(pulse.direction(), @crossed_at, settings)
+    self = Run.new(pulse.direction(), @left_mark_at(pulse, settings.window), settings)
   }
 
   @advance(pulse, stride, settings)
+}
+
+// When the shaft left the furthest mark, on its way to the new one that this pulse reaches.
+fn Run.left_mark_at(self, pulse: Pulse, window: Interval) -> Duration {
+  crossed_at = @crossings.true_time(window)
+  goes_on = @is_behind_mark == (pulse.direction() != @heading)
+  if goes_on { return crossed_at }
+
+  // A snapshot that turns round crosses that mark once more, which may be the end of some bounce.
+  var with_pulse = copy @crossings
+  with_pulse.cross_back(pulse.quiet_until, window)
+  min(crossed_at, with_pulse.true_time(window))
 }
 
 fn Run.advance(edit self, pulse: Pulse, stride: Stride, settings: Settings) {
@@ -166,7 +179,7 @@ fn Run.advance(edit self, pulse: Pulse, stride: Stride, settings: Settings) {
   claim @is_sound(pulse.time) and @reached_at == pulse.time and not @is_behind_mark
   claim @heading == old @heading and @stop_timeout == old @stop_timeout and @window == old @window
   claim if old @memory <= settings.smoothing { @memory <= settings.smoothing }
-  claim if pulse.time > old @crossed_at { @estimate > 0.0 }
+  claim if pulse.time > (old @crossings).last_at() { @estimate > 0.0 }
   claim if identical(old self, Run.new(@heading, old @reached_at, settings))
       and pulse.time > old @reached_at {
     identical(@estimate, stride.distance / (pulse.time - old @reached_at).float_seconds())
@@ -179,7 +192,7 @@ fn Run.advance(edit self, pulse: Pulse, stride: Stride, settings: Settings) {
   if not is_bunched { @lead = gap }
 
   @reached_at = pulse.time
-  @crossed_at = pulse.time
+  @crossings = Crossings.new(pulse.time)
   @is_behind_mark = false
   @next_gap = stride.next_gap
   prove @pending_distance + stride.distance >= min_distance
@@ -334,7 +347,8 @@ pub spec fn Speedometer.has_followed(self, direction: Direction?, time: Duration
 
 // Whether its times are in order up to this one, and it only counts once it has a speed.
 spec fn Run.is_sound(self, time: Duration) -> Bool {
-  @pending_since <= @reached_at <= @crossed_at <= time and (@method is :timing or @estimate > 0.0)
+  @pending_since <= @reached_at <= @crossings.last_at() <= time
+    and (@method is :timing or @estimate > 0.0)
 }
 
 // Whether this is `before`, after a pulse. One that reaches a new mark sets the heading, and gives
@@ -351,9 +365,9 @@ pub spec fn Speedometer.has_taken(
   run = @run else return false
   is_timed = (counts.abs() > 1 and quiet_until < time)
     or (before.run is some(last)
-      and last.crossed_at < time
-      and quiet_until - last.crossed_at < settings.stop_timeout)
-  run.crossed_at == time
+      and last.crossings.last_at() < time
+      and quiet_until - last.crossings.last_at() < settings.stop_timeout)
+  run.crossings.last_at() == time
     and if is_new_mark {
       run.reached_at == time
         and not run.is_behind_mark

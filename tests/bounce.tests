@@ -131,3 +131,35 @@ test "however soon the shaft turns round, bounce adds nothing to the speed that 
       and (bouncy < 0.0) == (clean < 0.0)
   })
 }
+
+// The speed of a shaft that steps back at 240ms, rocks over that mark for a time, and goes on back
+// 10ms later.
+fn speed_after_rocking(time: Duration, half_period: Duration) -> F64 {
+  var rig = Rig.new(settings)
+  rig.turn(10, 4ms)
+  rig.turn(-1, 200ms)
+  for _ in 0..time / (2 * half_period) {
+    for way in [1, -1] { rig.turn(way, half_period) }
+  }
+
+  rig.turn(-1, 10ms)
+  rig.reading().speed
+}
+
+test "rocking that lasts for over three windows is timed from its last crossing" {
+  expect speed_after_rocking(30ms, half_period: 1ms) == -25.0
+  expect speed_after_rocking(32ms, half_period: 1ms) == -100.0
+}
+
+test "a crossing that comes over a window after the last one that way isn't bounce" {
+  expect speed_after_rocking(10ms, half_period: 5ms) == -50.0
+  expect speed_after_rocking(10_002us, half_period: 5001us) == -100.0
+}
+
+test "a count within the timeout of the last bounce isn't zero, and is timed from before it" {
+  var rig = Rig.new(settings)
+  rig.turn(10, 4ms)
+  for way in [-1, 1] { rig.turn(way, 2ms) }
+  rig.turn(1, 996ms)
+  expect rig.reading().speed == 1.0
+}
