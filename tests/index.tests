@@ -101,3 +101,15 @@ test "lost counts that wouldn't fit are refused and not wrapped" {
   expect encoder.index_pulse(2 * third) fails :overflow
   expect encoder.reading(0s).lost_counts == 3 * third and encoder.reading(0s).index_mismatches == 3
 }
+
+// The tolerance that README.md advises for an index that's high at this many positions, and whose
+// pulse may be passed in before the count that it rises with.
+fn advised_tolerance(width: Int) -> Int { max(width, 1) }
+
+test "an index that races with a count reports no loss when the shaft turns round" {
+  var rig = Rig.new(Settings { counts_per_turn: 96, index_tolerance: advised_tolerance(1) })
+  rig.turn(9, 10ms)
+  rig.encoder.index_pulse()
+  rig.turn(2, 10ms)
+  expect rig.encoder.index_pulse() == 0
+}
