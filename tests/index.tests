@@ -113,3 +113,42 @@ test "an index that races with a count reports no loss when the shaft turns roun
   rig.turn(2, 10ms)
   expect rig.encoder.index_pulse() == 0
 }
+
+// An index that's high from position 10 of each turn of 96 counts, for `width` positions.
+fn is_index_high(shaft: Int, width: Int) -> Bool { (shaft - 10).floor_mod(96) < width }
+
+// Goes to each place in turn, with a pulse whenever the index rises, and returns what they report.
+// Pulse n is passed in just before its count if `is_early(n)`, and otherwise just after it.
+fn pulses_on_way(
+  places: [Int],
+  width: Int,
+  index_tolerance: Int,
+  is_early: fn(Int) -> Bool,
+) -> List<Int> {
+  var rig = Rig.new(Settings { counts_per_turn: 96, index_tolerance }), reports = List<Int>()
+  for place in places {
+    while rig.shaft != place {
+      way = (place - rig.shaft).sign()
+      rises = is_index_high(rig.shaft + way, width) and not is_index_high(rig.shaft, width)
+      comes_first = is_early(reports.size)
+      if rises and comes_first { reports.push(rig.encoder.index_pulse()) }
+      rig.turn(way, 1ms)
+      if rises and not comes_first { reports.push(rig.encoder.index_pulse()) }
+    }
+  }
+
+  reports
+}
+
+type Width = Int where 1 <= it <= 8
+
+test "with the advised tolerance, no sound index reports a loss" (
+  places: List<i8>,
+  width: Width,
+  early_bits: u32,
+) {
+  route = places.map(place => Int(place))
+  racing =
+    pulses_on_way(route, width, advised_tolerance(width), n => (early_bits >> (n % 32)) & 1 == 1)
+  expect racing.all(lost => lost == 0)
+}
