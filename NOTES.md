@@ -13,8 +13,10 @@
 2. An impossible transition is counted as an error, and is never guessed into a direction.
 3. While no pulse arrives, the reported speed never rises.
 4. The reported speed is zero once no pulse has arrived for the stopping timeout.
-5. Lost counts show at the next once-per-turn pulse, unless they're within `index_tolerance` of whole
-   turns. None are reported if none were lost.
+5. Lost counts show at the next once-per-turn pulse, unless they're within `index_tolerance` plus the
+   index's spread of whole turns. The spread is how far apart its pulses can come with nothing lost.
+   None are reported if none were lost, as long as the tolerance covers the spread. So with a
+   tolerance that just covers it, a loss of up to twice the tolerance can hide.
 6. Learning the spacing of the marks never changes the position.
 7. Input that's refused changes nothing.
 8. The speed is never against the way that the shaft is going, apart from bounce within a `window`.

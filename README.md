@@ -30,9 +30,10 @@ fn main() {
 }
 ```
 
-If there's a once-per-turn (index) line, call `knob.index_pulse()` when it rises. It doesn't correct
-the position: a loss is reported beside it, in `lost_counts`. An index pulse that doesn't come shows
-in `index_overdue`.
+If there's a once-per-turn (index) line, call `knob.index_pulse()` when it rises, after passing in any
+count that it rises with. It doesn't correct the position: a loss is reported beside it, in
+`lost_counts`. An index pulse that doesn't come shows in `index_overdue`. If the index is over one
+count wide, or you can't keep to that order, see "The index's tolerance".
 
 ## A wrapping counter
 
@@ -101,6 +102,24 @@ fn main() {
 - A shorter `stop_timeout` or `window` shows in a reading at once. A longer one only shows from the
   next count that isn't bounce, since the speed never rises without a pulse. Until then the speed
   fades and ends as it would have. That count can still be timed across the whole of the new timeout.
+
+## The index's tolerance
+
+An index rises at one end going forward and at the other going back, and a pulse that's passed in
+before its count is one position further out. `index_tolerance` has to cover that, or a sound index
+reports a loss. The index's *width* is the number of positions at which it can be high.
+
+| Each pulse is passed in | `index_tolerance` | High at 10 alone | High from 10 to 13 |
+|-|-|-|-|
+| just after the count that it rises with | the width less 1 | 0 | 3 |
+| just before that count, or either way, as in a race | the width plus 1 | 2 | 5 |
+
+So for a tolerance of 0, use an index that's one count wide, and call `update` first and then
+`index_pulse`. On a counter, the first row applies if the latched count always includes that count.
+
+A tolerance hides losses. One pulse can come as far from another as the table gives, so a loss can
+go unreported up to that plus the tolerance, which is twice the table's value if you use it. With 5,
+a loss of 10 can hide, and a loss that's reported can be out by 5. Small losses add up until they show.
 
 ## Angle and turns
 
@@ -178,7 +197,7 @@ fn main() {
 | `speed` | Counts a second, negative when moving backward. |
 | `method` | `:timing` or `:counting`, or none when stopped. |
 | `errors` | Impossible transitions: both lines changed at once, or a counter moved by exactly half its range. |
-| `lost_counts` | What the index shows `position` to be off by. Add it for the true position, if under half a turn is lost between two index pulses. It stays 0 if they never come. |
+| `lost_counts` | What the index shows `position` to be off by. Add it for the true position, if under half a turn is lost between two index pulses, give or take what a tolerance hides. It stays 0 if they never come. |
 | `index_mismatches` | Index pulses that came at the wrong place. |
 | `index_overdue` | Whether a sample since the latest index pulse has left `position` over one and a half turns from it, or from the start before the first. An accepted pulse always clears it, wherever it was latched. |
 | `angle` | Counts forward of home, from 0 to `counts_per_turn - 1`. It's none before the first index pulse, and from an error until the next. |
@@ -194,7 +213,7 @@ its count is out of range, a latched index is exactly half the range away, or a 
 | `stop_timeout` | `1s` | The speed is zero after this long with no pulse. For a counter, allow for the time between snapshots too. |
 | `window` | `10ms` | How long fast pulses are counted for, and how long bounce is ridden out. For a knob, make it longer than the gap between detents takes. |
 | `smoothing` | `20ms` | The speed filter's time constant, or `0s` for none. For a counter, use several times the time between snapshots. |
-| `index_tolerance` | `0` | How many counts apart two index pulses can be with nothing lost. Use the index's width if it's over one count, and at least 1 if it can race with a count. Saving and loading need 0. |
+| `index_tolerance` | `0` | How many counts apart two index pulses can be with nothing lost. Use the index's width plus 1 if it can race with a count, or less 1 if each pulse comes after its count. Saving and loading need 0. |
 | `learns_spacing` | `true` | Turn it off if the speed really varies alike in every turn, as a crank's does, or the shaft hesitates at the same place in each, too briefly to count as a pause (see below). |
 | `resolution` | `1us` | How far off a timestamp can be, such as the clock's tick. If you poll the lines, give the time between polls. |
 
@@ -294,5 +313,5 @@ These are only tested, on simulated signals and no real hardware:
   it corrects the speed, and when it's forgotten.
 - Which lists can be loaded, how a loaded spacing corrects the speed, and saving what was learned.
 - That `turns` goes on from the new home after a rehoming.
-- A loss of exactly half a turn.
+- A loss of exactly half a turn, the advice on `index_tolerance`, and how much a wide index hides.
 - That a counter's speed is unbroken if `stop_timeout` is as long as this page asks.

@@ -61,7 +61,8 @@ pub fn QuadratureEncoder.update(edit self, time: Duration, lines: Lines) -> igno
 }
 
 // Takes a once-per-turn pulse at the present position, and returns the counts that it shows to be
-// newly lost. The first one sets home, which is where the others are expected.
+// newly lost. The first one sets home, which is where the others are expected. If the index rises
+// with a count, pass that count in first, or allow for it in `index_tolerance`.
 pub fn QuadratureEncoder.index_pulse(edit self) -> ignorable Int fails Problem {
   claim if succeeds { @tracker.has_counted(old @tracker, 0) } else { identical(self, old self) }
   claim if succeeds { @tracker.has_checked(old @tracker, 0, result) }

@@ -15,8 +15,9 @@ pub data Settings {
   // The time constant of the filter on the speed, or 0s for no filter. For a counter, make it
   // several times as long as the time between snapshots.
   smoothing: TimeConstant = 20ms,
-  // How many counts apart two index pulses can be with nothing lost. A wide index needs this, as
-  // it starts at a different place in each direction.
+  // How many counts apart two index pulses can be with nothing lost. That's the index's width less
+  // 1 if each pulse is passed in after the count that it rises with, and otherwise its width plus
+  // 1. Such an index can hide a loss of up to twice this.
   index_tolerance: Size = 0,
   // Turn this off if the speed really does vary in the same way in every turn, as a crank's does.
   // That can't be told from uneven spacing, and would be taken out of the speed.

@@ -104,7 +104,7 @@ test "lost counts that wouldn't fit are refused and not wrapped" {
 
 // The tolerance that README.md advises for an index that's high at this many positions, and whose
 // pulse may be passed in before the count that it rises with.
-fn advised_tolerance(width: Int) -> Int { max(width, 1) }
+fn advised_tolerance(width: Int) -> Int { width + 1 }
 
 test "an index that races with a count reports no loss when the shaft turns round" {
   var rig = Rig.new(Settings { counts_per_turn: 96, index_tolerance: advised_tolerance(1) })
@@ -151,4 +151,29 @@ test "with the advised tolerance, no sound index reports a loss" (
   racing =
     pulses_on_way(route, width, advised_tolerance(width), n => (early_bits >> (n % 32)) & 1 == 1)
   expect racing.all(lost => lost == 0)
+  expect pulses_on_way(route, width, width - 1, _ => false).all(lost => lost == 0)
+}
+
+test "a race takes one more than the index's width, and pulses after their counts one less" {
+  route = [110, -5, 30]
+  early_bits = each(0..32)
+  (width, racing, in_order) = each((1, 2, 0), (4, 5, 3))
+  expect advised_tolerance(width) == racing
+  expect pulses_on_way(route, width, racing, n => (early_bits >> n) & 1 == 1).all(lost => lost == 0)
+  expect pulses_on_way(route, width, in_order, _ => false).all(lost => lost == 0)
+  expect pulses_on_way(route, width, racing - 1, _ => true).any(lost => lost != 0)
+}
+
+test "an index whose pulses are up to the tolerance apart hides up to twice it, and no more" {
+  tolerant = Settings { ..settings, index_tolerance: 3 }
+  lost = each(-8..=8)
+  var hidden = 0
+  for off_by in -3..=3 {
+    var encoder = CounterEncoder.new(tolerant, 1024, 0s, 0)
+    encoder.index_pulse(0)
+    reported = encoder.index_pulse(100 + off_by - lost)
+    if reported == 0 { hidden += 1 } else { expect (reported - lost).abs() <= 3 }
+  }
+
+  expect (hidden > 0) == (lost.abs() <= 6)
 }
