@@ -159,3 +159,23 @@ test "a gap is learned from if it's within the new timeout" {
   rig.turn(4, 2s)
   expect (rig.encoder.spacing() is none) == (timeout == 2s)
 }
+
+test "after retuning for creeping, one count goes on from the speed that the silence left" {
+  (rest, window, limit) = each((400ms, 500ms, 5.0), (2s, 3s, 1.0))
+  var rig = Rig.new(settings)
+  rig.turn(40, 1ms)
+  rig.encoder.retune(stop_timeout: 5s, window, smoothing: 2s)
+  rig.turn(1, rest)
+  expect 0.0 < rig.reading().speed <= limit
+  expect 0.0 < rig.reading(after: 500ms).speed <= limit
+}
+
+test "bounce takes up neither a longer window nor a longer timeout" {
+  var rig = Rig.new(settings)
+  rig.turn(40, 1ms)
+  rig.retune(Settings { ..settings, stop_timeout: 9s, window: 900ms })
+  rig.turn(-1, 49ms)
+  rig.turn(1, 1ms)
+  expect rig.reading().speed == 40.0
+  expect rig.reading(after: 949ms).speed > 0.0 and rig.reading(after: 950ms).speed == 0.0
+}
