@@ -148,3 +148,40 @@ fn check_fade(rig: Rig, pace: Duration, timeout: Duration, window: Duration) {
     expect rig.reading(after: silence).speed.is_near(speed, 1e-6)
   }
 }
+
+type RunUp = Int where 2 <= it <= 60
+
+test "one count never brings back a speed that had faded or ended, however it was retuned" (
+  first: Tuning,
+  pace: Span,
+  counts: RunUp,
+  tunings: List<Tuning>,
+  silence: Span,
+  is_forward: Bool,
+) {
+  way = if is_forward { 1 } else { -1 }
+  var lines = Rig.new(first.settings()), counter = CounterRig.new(first.settings())
+  for _ in 0..counts {
+    lines.jump(way, after: pace.time)
+    counter.watched_jump(way, after: pace.time)
+  }
+
+  var timeout = first.stop_timeout.time
+  for tuning in tunings {
+    lines.retune(tuning.settings())
+    counter.retune(tuning.settings())
+    timeout = tuning.stop_timeout.time
+  }
+
+  left = lines.reading(after: silence.time).speed.abs()
+  lines.jump(way, after: silence.time)
+  counter.watched_jump(way, after: silence.time)
+
+  // The count can only show more than was left by its own speed. It's timed if it's in time.
+  limit = max(left, 1.0 / silence.time.float_seconds()) * (1.0 + 1e-9)
+  for reading in outlook(t => lines.reading(t)) + outlook(t => counter.reading(t)) {
+    expect reading.speed.abs() <= limit
+  }
+
+  expect (F64(way) * lines.reading().speed > 0.0) == (silence.time < timeout)
+}
