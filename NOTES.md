@@ -1,9 +1,6 @@
 # Notes
 
 ## Open questions
-- Should a longer `stop_timeout` or `window` show in a reading before the next count? Retuning takes
-  no time, so the encoder can't tell whether a lower speed has been read already, and raising that
-  would break rule 3. So for now only shorter ones show at once. Retuning with a time would allow more.
 - Should a count give a speed if it's within the timeout of the last bounce, but not of the count that
   bounced? Without the bounce it gives none, so rule 16 says no, but rule 8 says yes. Rule 8 is kept.
   The count is timed from before the bounce, so that's at most one count in a timeout.
@@ -30,6 +27,7 @@
 14. Retuning never changes the position, the totals, the angle, the turns or the spacing.
 15. Retuning to the values that are in use changes no answer.
 16. Contact bounce that's over within a `window` adds no speed, whichever way the shaft goes on.
+17. One count never brings back a speed that had faded or ended, however the encoder was retuned.
 
 ## Other rules
 - Samples may share a timestamp. One that's older than the sample before it is refused.
@@ -39,7 +37,8 @@
 - A snapshot of several counts after a pause that's shorter than the timeout is averaged over that
   pause. So 100 counts in 10ms after 890ms at rest read 111 and not 10,000, for one snapshot.
 - Crossing one mark back and forth isn't progress, and doesn't put off the stopping timeout. If the
-  shaft is still behind that mark a `window` after reaching it, the speed is zero.
+  shaft is still behind that mark a `window` after reaching it, the speed is zero. Crossing it again
+  shows what the silence has left, as if the shaft had never stepped back. Rule 17 allows for that.
 - Crossings of a mark that go the same way, each within a `window` of the last, are one spell. A count
   after a turn round or a stop is timed from the first crossing of the latest spell. But a spell of
   over three windows is vibration and not bounce, and then it's timed from the last.
@@ -75,7 +74,6 @@
   or rule 3 could break. Until then it fades by the gap that was expected at the last count.
 - A reading goes by the shortest `stop_timeout` and `window` that have been in use since a new mark
   was last reached, on both kinds of encoder. So neither undoing a cut nor bounce brings a speed back.
-- The count after a retuning goes by the new values alone, for all of the silence before it. So it's
-  timed across a stop that's within a longer timeout, and a silence that's within a longer `window`
-  takes nothing off the speed, even if readings had faded. Its gap is learned from by the new timeout.
+- The gap before the count that follows a retuning is learned from by the new timeout. If a shorter
+  one had ended the speed in that gap, the smoothing starts afresh.
 - A shorter `smoothing` forgets at once. Undoing it builds up again, even with no count in between.

@@ -102,6 +102,8 @@ fn main() {
 - A shorter `stop_timeout` or `window` shows in a reading at once. A longer one only shows from the
   next count that isn't bounce, since the speed never rises without a pulse. Until then the speed
   fades and ends as it would have. That count can still be timed across the whole of the new timeout.
+- What a silence has taken off the speed stays off. The next count goes on from what was left, or from
+  its own time if the speed had ended.
 
 ## The index's tolerance
 
@@ -308,7 +310,8 @@ These are only tested, on simulated signals and no real hardware:
   the choice of method. With a coarse clock or wide gaps that aren't learned, the tests mostly use
   fast pulses or a long `smoothing`. Without those it can read far too high (see REVIEWS.md).
 - That bounce adds no speed, and doesn't put off the timeout. NOTES.md has the edge cases.
-- How a new `window` and `smoothing` change the speed's value and the method.
+- How a new `window` and `smoothing` change the speed's value and the method, and that one count
+  doesn't bring back a speed that had faded or ended.
 - The learned spacing: which of the turns with no pause it comes from, how they're averaged, how
   it corrects the speed, and when it's forgotten.
 - Which lists can be loaded, how a loaded spacing corrects the speed, and saving what was learned.

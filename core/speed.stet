@@ -150,11 +150,11 @@ fn Run.follow(edit self, pulse: Pulse, travel: Travel, settings: Settings) {
     return
   }
 
-  // A new mark is measured by the settings as they are now, and so is the silence before it.
-  @stop_timeout = settings.stop_timeout
-  @window = settings.window
-  if pulse.direction() != @heading or @has_stopped(pulse.time) {
+  if pulse.direction() != @heading or pulse.time - @reached_at >= settings.stop_timeout {
     self = Run.new(pulse.direction(), @left_mark_at(pulse, settings.window), settings)
+  } else if @has_stopped(pulse.time) {
+    // A shorter timeout has ended the old speed, but the present one lets this count be timed.
+    self = Run.new(@heading, @reached_at, settings)
   }
 
   @advance(pulse, stride, settings)
@@ -174,10 +174,10 @@ fn Run.left_mark_at(self, pulse: Pulse, window: Interval) -> Duration {
 
 fn Run.advance(edit self, pulse: Pulse, stride: Stride, settings: Settings) {
   proved require pulse.quiet_until <= pulse.time, @is_sound(pulse.quiet_until)
-  proved require @window == settings.window
 
   claim @is_sound(pulse.time) and @reached_at == pulse.time and not @is_behind_mark
-  claim @heading == old @heading and @stop_timeout == old @stop_timeout and @window == old @window
+  claim @heading == old @heading
+  claim @stop_timeout == settings.stop_timeout and @window == settings.window
   claim if old @memory <= settings.smoothing { @memory <= settings.smoothing }
   claim if pulse.time > (old @crossings).last_at() { @estimate > 0.0 }
   claim if identical(old self, Run.new(@heading, old @reached_at, settings))
@@ -185,7 +185,10 @@ fn Run.advance(edit self, pulse: Pulse, stride: Stride, settings: Settings) {
     identical(@estimate, stride.distance / (pulse.time - old @reached_at).float_seconds())
   }
 
+  // The silence is judged as the readings judged it, and only then is a longer wait taken up.
   @catch_up(pulse.quiet_until - @reached_at, settings)
+  @stop_timeout = settings.stop_timeout
+  @window = settings.window
 
   gap = Gap { ended_at: pulse.time, took: pulse.time - @reached_at, distance: stride.distance }
   is_bunched = @is_bunched(gap, settings)
@@ -199,12 +202,8 @@ fn Run.advance(edit self, pulse: Pulse, stride: Stride, settings: Settings) {
   @pending_distance += stride.distance
 
   elapsed = pulse.time - @pending_since
-  is_due = match @method {
-    :timing => elapsed > 0s
-    :counting => elapsed >= settings.window
-  }
-
-  if not is_due { return }
+  shortest = if @method is :counting and @estimate > 0.0 { settings.window } else { 1us }
+  if elapsed < shortest { return }
 
   // A measurement waits for a pulse that's fit to end it, as long as there's a speed to show.
   if @estimate > 0.0 and is_bunched {

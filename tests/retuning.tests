@@ -116,7 +116,7 @@ test "neither a longer timeout nor bounce after it brings back a speed that was 
   expect rig.reading().speed == 0.0 and rig.reading().method is none
 }
 
-test "a longer window doesn't undo a fade, until the next count" {
+test "a longer window doesn't undo a fade, and nor does the next count" {
   var lines = Rig.new(settings), counter = CounterRig.new(settings)
   for (counts, after) in List.filled(40, (1, 1ms)) + [(0, 50ms)] {
     lines.jump(counts, after)
@@ -127,9 +127,9 @@ test "a longer window doesn't undo a fade, until the next count" {
   counter.retune(Settings { ..settings, window: 100ms })
   expect lines.reading().speed == 40.0 and counter.reading().speed == 40.0
 
-  // By the new window, that silence was no sign of slowing down.
+  // That count takes up the new window, so what was left is held for all of it.
   lines.jump(1, after: 0s)
-  expect lines.reading(after: 100ms).speed.is_near(1000.0, 1e-6)
+  expect lines.reading().speed == 40.0 and lines.reading(after: 100ms).speed == 40.0
 }
 
 test "a longer window doesn't ride out a step back that has already ended the speed" {
@@ -178,4 +178,15 @@ test "bounce takes up neither a longer window nor a longer timeout" {
   rig.turn(1, 1ms)
   expect rig.reading().speed == 40.0
   expect rig.reading(after: 949ms).speed > 0.0 and rig.reading(after: 950ms).speed == 0.0
+}
+
+test "a longer window doesn't let a snapshot bring back a speed that a step back had ended" {
+  var rig = CounterRig.new(Settings { ..settings, smoothing: 0s })
+  for _ in 0..5 { rig.jump(100, after: 10ms) }
+  rig.jump(-1, after: 50ms)
+  rig.retune(Settings { ..settings, window: 500ms, smoothing: 0s })
+  expect rig.reading().speed == 0.0
+
+  rig.jump(2, after: 50ms)
+  expect rig.reading().speed == 10.0
 }
