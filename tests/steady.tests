@@ -1,6 +1,6 @@
 // A shaft that turns steadily has to read as its true speed, however unevenly its pulses come.
 import random
-import tachometer { Settings }
+import tachometer { Reading, Settings }
 import ./signals { CounterRig, Rig }
 
 test "a clock that ticks more slowly than the window doesn't lower the speed" {
@@ -135,5 +135,21 @@ test "a flow meter that's read once a second doesn't read as stopped while it ru
   for counts in [1, 1, 1, 2, 1, 1, 1, 1, 2] {
     rig.jump(counts, after: 1s)
     expect rig.reading().speed == F64(counts)
+  }
+}
+
+test "pulses that are stamped in bursts read their true speed, by one method" {
+  way = each(1, -1)
+  size = each(5, 2, 8, 130)
+  var rig = Rig.new(Settings { counts_per_turn: 96, resolution: 20ms, smoothing: each(20ms, 0s) })
+  var readings = List<Reading>()
+  for tick in 200..=10_000 {
+    if tick % 200 < size { rig.jump(way, after: tick * 100us - rig.now) }
+    if tick >= 5000 { readings.push(rig.encoder.reading(tick * 100us)) }
+  }
+
+  for reading in readings {
+    expect (reading.speed / F64(50 * size * way)).is_near(1.0, 0.05)
+    expect reading.method == readings[0].method
   }
 }
