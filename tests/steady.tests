@@ -153,3 +153,43 @@ test "pulses that are stamped in bursts read their true speed, by one method" {
     expect reading.method == readings[0].method
   }
 }
+
+// Evenly spaced counts that take up some of each `resolution`, from none of it to all.
+data Burst { size: Int where 1 <= it <= 60, percent: Int where 0 <= it <= 100 }
+
+type WindowMs = Int where 1 <= it <= 100
+
+test "equal bursts of any size, one in each resolution, settle at their true speed" (
+  burst: Burst,
+  resolution_ms: ResolutionMs,
+  window_ms: WindowMs,
+  is_smoothed: Bool,
+  is_forward: Bool,
+) {
+  way = if is_forward { 1 } else { -1 }
+  resolution = resolution_ms * 1ms
+  window = window_ms * 1ms
+  smoothing = if is_smoothed { 20ms } else { 0s }
+  settings = Settings { counts_per_turn: 96, resolution, window, smoothing }
+  speed = F64(way * burst.size) / resolution.float_seconds()
+  apart = resolution * burst.percent / (100 * burst.size)
+
+  var lines = Rig.new(settings), counter = CounterRig.new(settings), method_changes = 0
+  settled_at = 6 * (window + resolution) + 10 * smoothing
+  for n in 0..2 * settled_at / resolution * burst.size {
+    wait = n / burst.size * resolution + n % burst.size * apart - lines.now
+    before = lines.reading(after: wait)
+    lines.jump(way, after: wait)
+    counter.watched_jump(way, after: wait)
+    if lines.now < settled_at { continue }
+
+    for reading in [before, lines.reading(), counter.reading()] {
+      expect (reading.speed / speed).is_near(1.0, 0.01)
+    }
+
+    method_changes += Int(lines.reading().method != before.method)
+  }
+
+  // A speed that settles just on a threshold may cross it late, but never goes back and forth.
+  expect method_changes <= 1
+}
