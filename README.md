@@ -223,6 +223,9 @@ its count is out of range, a latched index is exactly half the range away, or a 
 
 - Slow pulses are each timed. At 8 counts in a window it changes to counting, and below 4 it changes
   back. A window starts and ends on a pulse, so no fraction of a count is lost.
+- A measurement lasts at least one `resolution`, and a window is rounded up to whole ones. So equal
+  bursts of pulses, one in each `resolution`, settle at their true speed. The first speed after a start
+  or a turn round is taken from the first two counts, and can be far too high.
 - Once a pulse is overdue, the speed is at most two gaps in the time since the last one, so it fades
   until the timeout.
 - So until it's learned, a gap of over twice the average makes the speed dip, as with missing teeth
@@ -307,8 +310,8 @@ position, even by bounce. A counter only sees that the shaft has stood still fro
 These are only tested, on simulated signals and no real hardware:
 
 - The value of the speed after the first, that it's finite, its smoothness, how fast it fades, and
-  the choice of method. With a coarse clock or wide gaps that aren't learned, the tests mostly use
-  fast pulses or a long `smoothing`. Without those it can read far too high (see REVIEWS.md).
+  the choice of method. That includes knobs within the limit above, and equal bursts. Other uneven
+  pulses are mostly tested with a long `smoothing`, and can read too high without it.
 - That bounce adds no speed, and doesn't put off the timeout. NOTES.md has the edge cases.
 - How a new `window` and `smoothing` change the speed's value and the method, and that one count
   doesn't bring back a speed that had faded or ended.

@@ -23,7 +23,8 @@ pub data Settings {
   // That can't be told from uneven spacing, and would be taken out of the speed.
   learns_spacing: Bool = true,
   // How far off a timestamp can be, such as the clock's tick. If you poll the two lines, give the
-  // time between polls. No pulse is overdue for twice this long, and spacing is only learned from
-  // pulses that are at least 20 times this far apart.
+  // time between polls. The speed is measured over at least this long, no pulse is overdue for
+  // twice this long, and spacing is only learned from pulses that are at least 20 times this far
+  // apart.
   resolution: Interval = 1us,
 }

@@ -205,8 +205,12 @@ fn Run.advance(edit self, pulse: Pulse, stride: Stride, settings: Settings) {
   shortest = if @method is :counting and @estimate > 0.0 { settings.window } else { 1us }
   if elapsed < shortest { return }
 
+  // Where a pulse is stamped within one `resolution` means nothing, so only whole ones count.
+  // Bursts that come once in each are then measured between pulses at the same place in theirs.
+  is_too_soon = elapsed - elapsed % settings.resolution < shortest
+
   // A measurement waits for a pulse that's fit to end it, as long as there's a speed to show.
-  if @estimate > 0.0 and is_bunched {
+  if @estimate > 0.0 and (is_bunched or is_too_soon) {
     @give_back(elapsed)
   } else {
     @measure(elapsed, settings)

@@ -193,3 +193,23 @@ test "equal bursts of any size, one in each resolution, settle at their true spe
   // A speed that settles just on a threshold may cross it late, but never goes back and forth.
   expect method_changes <= 1
 }
+
+test "counts within one resolution give back what a silence took off" {
+  var rig = Rig.new(Settings { counts_per_turn: 96, resolution: 20ms, smoothing: 2s })
+  for _ in 0..100 {
+    rig.turn(1, 88ms)
+    rig.turn(3, 4ms)
+  }
+
+  expect rig.reading().speed.is_near(40.0, 2.0)
+}
+
+test "small bursts that come a little early or late still read their true speed" {
+  var rig = Rig.new(Settings { counts_per_turn: 96, resolution: 20ms }), rng = random.new(1)
+  for burst in 1..=500 {
+    start = burst * 20ms + rng.below(300) * 1us
+    rig.jump(1, after: start - rig.now)
+    rig.turn(4, 100us)
+    if burst > 100 { expect rig.reading().speed.is_near(250.0, 5.0) }
+  }
+}
