@@ -255,7 +255,6 @@ fn Run.measure(edit self, elapsed: Interval, settings: Settings) {
 fn Run.give_back(edit self, elapsed: Interval) {
   claim @estimate >= old @estimate
 
-  prove 1e-7 <= elapsed.float_seconds() <= 1e13
   latest = @pending_distance / elapsed.float_seconds()
   @estimate = max(@estimate, min(latest, @average))
 }

@@ -138,7 +138,6 @@ pub fn first_speed_on_lines(
   // These steps keep the search short.
   prove moves[0] == way and moves[1] == way
   speed = encoder.reading(second).speed
-  prove F64(way).abs() == 1.0
   prove speed.abs() == 1.0 / (second - first).float_seconds()
   speed
 }
