@@ -4,6 +4,11 @@
 - Should a count give a speed if it's within the timeout of the last bounce, but not of the count that
   bounced? Without the bounce it gives none, so rule 16 says no, but rule 8 says yes. Rule 8 is kept.
   The count is timed from before the bounce, so that's at most one count in a timeout.
+- Should rule 16 cover bounce at the end of a long vibration? The two can't be told apart, so a shaft
+  that rocks for over three windows and then turns round is timed from its last crossing, bounce or not.
+- Should rule 17 cover counts that share a timestamp just before a halt? They have no time of their own,
+  so they're measured with the next count. After bursts of 30 and 400ms at rest, a speed that had faded
+  from 1500 to 5 then reads 75. Leaving them out would make bursts that are far apart read too low.
 
 ## Rules that must always hold
 1. Valid steps forward and back cancel exactly, however often a counter wraps.

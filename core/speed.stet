@@ -8,8 +8,8 @@ import ./crossings { Crossings }
 import ./pulse { Direction, Distance, Magnitude, Pulse, Stride, Travel, min_distance }
 import ./settings { Interval, Settings, TimeConstant }
 
-// Timing measures the speed at every pulse. Counting adds pulses up for a window, which it starts
-// and ends on a pulse, so that no fraction of a count is left over.
+// Timing measures the speed at every pulse that can be timed on its own. Counting adds pulses up
+// for a window, which it starts and ends on a pulse, so that no fraction of a count is left over.
 pub type Method = timing | counting
 
 // The counts in a window at which the method changes. They're far apart so that a speed near one
@@ -39,7 +39,7 @@ type Run {
   is_behind_mark: Bool = false,
   // The distance from that mark to the next.
   next_gap: Distance = 1.0,
-  // The latest gap that wasn't part of a bunch.
+  // The latest gap that wasn't part of a bunch, and so may lead one.
   lead: Gap,
   // The travel that hasn't been measured yet, and when it began.
   pending_since: Duration,

@@ -117,3 +117,15 @@ test "pulses that are being counted when a pause comes still count toward the sp
 
   expect rig.reading().speed.is_near(80.0 / 0.0199, 100.0)
 }
+
+test "counts that share the last timestamp before a halt are measured with the count after it" {
+  var rig = Rig.new(Settings { ..settings, smoothing: 0s, resolution: 20ms })
+  for _ in 0..10 {
+    rig.turn(1, 20ms)
+    rig.turn(29, 0s)
+  }
+
+  expect rig.reading(after: 400ms).speed == 5.0
+  rig.turn(1, 400ms)
+  expect rig.reading().speed == 75.0
+}
