@@ -80,7 +80,10 @@ test "any knob within the limit settles at its true speed, whatever came before"
 
   times = knob.times()
   speed = F64(way * times.size) * 1e6 / F64(times.sum(time => time.micros()))
-  settled_at = lines.now + 6 * window + 25 * tuned.smoothing
+
+  // A detent takes up to two windows. The first has no gap before it, the next measurement may
+  // start anywhere and take three, and the one after is true. That's read until a window later.
+  settled_at = lines.now + 8 * window + 25 * tuned.smoothing
   var method_changes = 0
   while lines.now < settled_at + 10 * window {
     for time in times {
@@ -142,4 +145,14 @@ test "a bunch gives back what a silence took off, though it isn't measured yet" 
   }
 
   expect (rig.reading().speed * 0.021 / 6.0).is_near(1.0, 0.02)
+}
+
+test "a knob that starts out of step is true from its first measurement of whole detents" {
+  var rig = Rig.new(Settings { ..settings, window: 5ms, smoothing: 0s, learns_spacing: false })
+  for _ in 0..100 {
+    for time in [4900us, 882us, 872us, 970us, 117us, 627us] {
+      rig.jump(1, after: time)
+      if rig.now >= 30_004us { expect rig.reading().speed.is_near(6.0 / 0.008368, 1e-6) }
+    }
+  }
 }
