@@ -118,6 +118,17 @@ test "however uneven the marks, the speed comes to the true average in every tur
   }
 }
 
+test "the speed comes back after a dip even if the next gap cuts every window short" {
+  var rig = Rig.new(Settings { counts_per_turn: 24, smoothing: 700ms, learns_spacing: false })
+  for _ in 0..60 {
+    for (counts, each_takes) in [(1, 16_384us), (1, 1024us), (22, 256us)] {
+      rig.turn(counts, each_takes)
+    }
+  }
+
+  expect (rig.reading().speed * 0.02304 / 24.0).is_near(1.0, 0.05)
+}
+
 test "a knob with detents has no dip if the window covers a detent" {
   var rig =
     Rig.new(Settings { counts_per_turn: 96, window: 100ms, smoothing: 2s, learns_spacing: false })
