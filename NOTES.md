@@ -50,8 +50,8 @@
 - No pulse is overdue until a `window` after the last one, or twice the `resolution` if that's longer.
 - A bunch can follow a gap of up to that long too. Its counts are compared with that gap by their time
   for each count of width, so gaps whose spacing is learned or loaded don't make one.
-- A count that's only kept from ending a measurement by a bunch or by the `resolution` still gives
-  back what a silence took off, as far as it bears that out.
+- A count that doesn't end a measurement still gives back what a silence took off, as far as the
+  counts since the last measurement bear that out.
 - An impossible transition isn't a pulse. The speed is that of the counted travel, so it reads low
   while counts are being lost.
 - A loss is only known up to whole turns, so the smallest that fits is reported, and exactly half a

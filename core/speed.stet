@@ -202,15 +202,10 @@ fn Run.advance(edit self, pulse: Pulse, stride: Stride, settings: Settings) {
   @pending_distance += stride.distance
 
   elapsed = pulse.time - @pending_since
-  shortest = if @method is :counting and @estimate > 0.0 { settings.window } else { 1us }
-  if elapsed < shortest { return }
-
-  // Where a pulse is stamped within one `resolution` means nothing, so only whole ones count.
-  // Bursts that come once in each are then measured between pulses at the same place in theirs.
-  is_too_soon = elapsed - elapsed % settings.resolution < shortest
+  if elapsed == 0s { return }
 
   // A measurement waits for a pulse that's fit to end it, as long as there's a speed to show.
-  if @estimate > 0.0 and (is_bunched or is_too_soon) {
+  if @estimate > 0.0 and (is_bunched or is_too_soon(elapsed, @method, settings)) {
     @give_back(elapsed)
   } else {
     @measure(elapsed, settings)
@@ -255,6 +250,8 @@ fn Run.measure(edit self, elapsed: Interval, settings: Settings) {
 fn Run.give_back(edit self, elapsed: Interval) {
   claim @estimate >= old @estimate
 
+  if @estimate >= @average { return }
+
   latest = @pending_distance / elapsed.float_seconds()
   @estimate = max(@estimate, min(latest, @average))
 }
@@ -275,6 +272,18 @@ fn blend(estimate: Magnitude, memory: Duration, distance: Magnitude, elapsed: In
   prove if memory == 0s and distance > 0.0 { identical(remembered + distance, distance) }
   prove 1e-7 <= (memory + elapsed).float_seconds() <= 1e13
   (remembered + distance) / (memory + elapsed).float_seconds()
+}
+
+// Where a pulse is stamped within one `resolution` means nothing, so only whole ones count. Bursts
+// that come once in each are then measured between pulses at the same place in theirs.
+fn is_too_soon(elapsed: Interval, method: Method, settings: Settings) -> Bool {
+  shortest = match method {
+    :timing => settings.resolution
+    :counting => settings.window
+  }
+
+  // The first test spares most fast pulses a division.
+  elapsed < shortest or elapsed - elapsed % settings.resolution < shortest
 }
 
 fn next_method(method: Method, counts_in_window: F64) -> Method {
