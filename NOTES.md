@@ -1,15 +1,5 @@
 # Notes
 
-## Open questions
-- Should a count give a speed if it's within the timeout of the last bounce, but not of the count that
-  bounced? Without the bounce it gives none, so rule 16 says no, but rule 8 says yes. Rule 8 is kept.
-  The count is timed from before the bounce, so that's at most one count in a timeout.
-- Should rule 16 cover bounce at the end of a long vibration? The two can't be told apart, so a shaft
-  that rocks for over three windows and then turns round is timed from its last crossing, bounce or not.
-- Should rule 17 cover counts that share a timestamp just before a halt? They have no time of their own,
-  so they're measured with the next count. After bursts of 30 and 400ms at rest, a speed that had faded
-  from 1500 to 5 then reads 75. Leaving them out would make bursts that are far apart read too low.
-
 ## Rules that must always hold
 1. Valid steps forward and back cancel exactly, however often a counter wraps.
 2. An impossible transition is counted as an error, and is never guessed into a direction.
@@ -31,8 +21,13 @@
 13. Rehoming, saving and loading never change the position or the totals.
 14. Retuning never changes the position, the totals, the angle, the turns or the spacing.
 15. Retuning to the values that are in use changes no answer.
-16. Contact bounce that's over within a `window` adds no speed, whichever way the shaft goes on.
-17. One count never brings back a speed that had faded or ended, however the encoder was retuned.
+16. Contact bounce that's over within a `window` adds no speed, whichever way the shaft goes on, with
+    two limits. Rule 8 outranks this one, so a count that's within the timeout of the last bounce,
+    but not of the count that bounced, has a speed of at most one gap in a timeout. And rocking for
+    over three windows is timed from its last crossing, even if that was bounce.
+17. One count never brings back a speed that had faded or ended, however the encoder was retuned, with
+    one limit. Counts that share a timestamp just before a halt are measured with the next count, so
+    together they can read higher than what the silence had left.
 
 ## Other rules
 - Samples may share a timestamp. One that's older than the sample before it is refused.
