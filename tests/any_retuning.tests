@@ -1,6 +1,6 @@
 // Retunes both encoders at any point, and compares them with ones that were treated otherwise.
 import tachometer { Reading, Settings }
-import ./signals { CounterRig, Rig }
+import ./signals { CounterRig, DualRig, Rig }
 
 // The paces and the settings are drawn from the same few times, so that they often tie.
 table Span | time: Duration {
@@ -37,6 +37,10 @@ fn outlook(read: fn(Duration) -> Reading) -> List<Reading> {
   [read(0s)] + Span.all.map(span => read(span.time))
 }
 
+fn outlook_of_both(rig: DualRig) -> List<Reading> {
+  outlook(t => rig.lines.reading(t)) + outlook(t => rig.counter.reading(t))
+}
+
 fn check_only_fades(before: [Reading], after: [Reading]) {
   for i, reading in after {
     expect reading.speed.abs() <= before[i].speed.abs() and reading.speed * before[i].speed >= 0.0
@@ -49,27 +53,20 @@ test "retuning can only lower the speed, and does so alike on the lines and on a
   first: Tuning,
   stretches: List<Stretch>,
 ) {
-  var lines = Rig.new(first.settings()), counter = CounterRig.new(first.settings())
-  lines.encoder.index_pulse()
-  counter.encoder.index_pulse(0)
+  var rig = DualRig.new(first.settings())
+  rig.index_pulse()
   for stretch in stretches {
     for tuning in stretch.tunings {
-      before = copy lines
-      counter_before = copy counter
-      lines.retune(tuning.settings())
-      counter.retune(tuning.settings())
-      check_only_fades(outlook(t => before.reading(t)), outlook(t => lines.reading(t)))
-      check_only_fades(outlook(t => counter_before.reading(t)), outlook(t => counter.reading(t)))
-      expect lines.encoder.spacing() == before.encoder.spacing()
-      expect lines.reading(after: tuning.stop_timeout.time).speed == 0.0
-      expect counter.reading(after: tuning.stop_timeout.time).speed == 0.0
+      before = copy rig
+      rig.retune(tuning.settings())
+      check_only_fades(outlook_of_both(before), outlook_of_both(rig))
+      expect rig.lines.encoder.spacing() == before.lines.encoder.spacing()
+      for reading in rig.readings(after: tuning.stop_timeout.time) { expect reading.speed == 0.0 }
     }
 
     for _ in 0..stretch.times {
-      lines.jump(stretch.counts.sign(), after: stretch.pace.time)
-      counter.watched_jump(stretch.counts.sign(), after: stretch.pace.time)
-      expect lines.reading().speed.is_finite() and counter.reading() == lines.reading()
-      expect counter.encoder.spacing() == lines.encoder.spacing()
+      rig.jump(stretch.counts.sign(), after: stretch.pace.time)
+      expect rig.lines.reading().speed.is_finite() and rig.is_in_agreement()
     }
   }
 }
@@ -160,28 +157,20 @@ test "one count never brings back a speed that had faded or ended, however it wa
   is_forward: Bool,
 ) {
   way = if is_forward { 1 } else { -1 }
-  var lines = Rig.new(first.settings()), counter = CounterRig.new(first.settings())
-  for _ in 0..counts {
-    lines.jump(way, after: pace.time)
-    counter.watched_jump(way, after: pace.time)
-  }
+  var rig = DualRig.new(first.settings())
+  rig.turn(way * counts, pace.time)
 
   var timeout = first.stop_timeout.time
   for tuning in tunings {
-    lines.retune(tuning.settings())
-    counter.retune(tuning.settings())
+    rig.retune(tuning.settings())
     timeout = tuning.stop_timeout.time
   }
 
-  left = lines.reading(after: silence.time).speed.abs()
-  lines.jump(way, after: silence.time)
-  counter.watched_jump(way, after: silence.time)
+  left = rig.lines.reading(after: silence.time).speed.abs()
+  rig.jump(way, after: silence.time)
 
   // The count can only show more than was left by its own speed. It's timed if it's in time.
   limit = max(left, 1.0 / silence.time.float_seconds()) * (1.0 + 1e-9)
-  for reading in outlook(t => lines.reading(t)) + outlook(t => counter.reading(t)) {
-    expect reading.speed.abs() <= limit
-  }
-
-  expect (F64(way) * lines.reading().speed > 0.0) == (silence.time < timeout)
+  for reading in outlook_of_both(rig) { expect reading.speed.abs() <= limit }
+  expect (F64(way) * rig.lines.reading().speed > 0.0) == (silence.time < timeout)
 }

@@ -1,6 +1,6 @@
 // A counter's speed as the shaft starts, stops and turns round, with many counts in a snapshot.
 import tachometer { Settings }
-import ./signals { CounterRig, Rig }
+import ./signals { CounterRig, DualRig, half_range }
 
 const settings = Settings { counts_per_turn: 4096 }
 
@@ -74,7 +74,7 @@ test "a counter that has rocked on a mark past the timeout is timed from its las
 test "a snapshot that's an error adds nothing to the speed" {
   var rig = CounterRig.new(Settings { ..settings, smoothing: 0s })
   rig.jump(10, after: 125ms)
-  rig.jump(32_768, after: 125ms)
+  rig.jump(half_range, after: 125ms)
   expect rig.reading().errors == 1 and rig.reading().speed == 16.0
 
   rig.jump(10, after: 125ms)
@@ -99,13 +99,11 @@ const short_turn = Settings { counts_per_turn: 4 }
 test "a counter that sees each count as it comes reads just as the lines do" (
   stretches: List<Stretch>,
 ) {
-  var lines = Rig.new(short_turn), counter = CounterRig.new(short_turn)
+  var rig = DualRig.new(short_turn)
   for stretch in stretches {
     for _ in 0..stretch.times {
-      lines.jump(stretch.counts.sign(), after: stretch.pace.time)
-      counter.watched_jump(stretch.counts.sign(), after: stretch.pace.time)
-      expect counter.reading() == lines.reading()
-      expect counter.encoder.spacing() == lines.encoder.spacing()
+      rig.jump(stretch.counts.sign(), after: stretch.pace.time)
+      expect rig.is_in_agreement()
     }
   }
 }

@@ -1,7 +1,7 @@
 // A knob with detents gives a wide gap and then a bunch of quick counts, over and over.
 import random
 import tachometer { Reading, Settings }
-import ./signals { CounterRig, Rig }
+import ./signals { DualRig, Rig }
 
 const settings = Settings { counts_per_turn: 96, window: 100ms }
 
@@ -72,31 +72,25 @@ test "any knob within the limit settles at its true speed, whatever came before"
   way = if is_forward { 1 } else { -1 }
   window = knob.window_ms * 1ms
   tuned = Settings { ..settings, window, smoothing: smoothing_ms * 1ms, learns_spacing: false }
-  var lines = Rig.new(tuned), counter = CounterRig.new(tuned)
-  for ms in lead_in_ms {
-    lines.jump(way, after: Int(ms) * 1ms)
-    counter.watched_jump(way, after: Int(ms) * 1ms)
-  }
+  var rig = DualRig.new(tuned)
+  for ms in lead_in_ms { rig.jump(way, after: Int(ms) * 1ms) }
 
   times = knob.times()
   speed = F64(way * times.size) * 1e6 / F64(times.sum(time => time.micros()))
 
   // A detent takes up to two windows. The first has no gap before it, the next measurement may
   // start anywhere and take three, and the one after is true. That's read until a window later.
-  settled_at = lines.now + 8 * window + 25 * tuned.smoothing
+  settled_at = rig.now() + 8 * window + 25 * tuned.smoothing
   var method_changes = 0
-  while lines.now < settled_at + 10 * window {
+  while rig.now() < settled_at + 10 * window {
     for time in times {
-      before = lines.reading(after: time)
-      lines.jump(way, after: time)
-      counter.watched_jump(way, after: time)
-      if lines.now < settled_at { continue }
+      before = rig.lines.reading(after: time)
+      rig.jump(way, after: time)
+      if rig.now() < settled_at { continue }
 
-      for reading in [before, lines.reading(), counter.reading()] {
-        expect (reading.speed / speed).is_near(1.0, 0.01)
-      }
+      for reading in [before] + rig.readings() { expect (reading.speed / speed).is_near(1.0, 0.01) }
 
-      method_changes += Int(lines.reading().method != before.method)
+      method_changes += Int(rig.lines.reading().method != before.method)
     }
   }
 

@@ -1,6 +1,6 @@
 // Compares both encoders with a plain model of homing and loading, over any mix of calls.
 import tachometer { Reading, Settings }
-import ./signals { CounterRig, Rig }
+import ./signals { CounterRig, Rig, half_range }
 import ./spacing { is_spaced_as }
 
 data Wheel {
@@ -183,11 +183,11 @@ test "a counter agrees with the model" (wheel: Wheel, steps: List<Step>) {
         model.positions_since_pulse.push(model.position)
       }
       :error => {
-        rig.jump(32_768, after: 0s)
+        rig.jump(half_range, after: 0s)
         model.error()
       }
       :index(offset) => {
-        rig.encoder.index_pulse((rig.shaft + offset).floor_mod(65_536))
+        rig.index_pulse(offset)
         model.index_pulse(model.position + offset)
       }
       :rehome => {

@@ -68,7 +68,7 @@ test "a sound index is never overdue at 3000 rpm, with five turns between snapsh
   var rig = CounterRig.new(Settings { counts_per_turn: 1000 })
   for _ in 0..30 {
     for turn in 0..5 {
-      rig.encoder.index_pulse((rig.shaft + way * (1000 * turn + 300)).floor_mod(65_536))
+      rig.index_pulse(offset: way * (1000 * turn + 300))
       expect not rig.reading().index_overdue
     }
 

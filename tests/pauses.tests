@@ -1,6 +1,6 @@
 // A shaft that waits at the same place in every turn mustn't have the wait learned as a wide gap.
 import tachometer { CounterEncoder, Settings }
-import ./signals { CounterRig, Rig }
+import ./signals { DualRig, Rig }
 import ./spacing { is_spaced_as, uneven }
 
 // The times for the counts of one turn, of which all but the first are alike.
@@ -133,14 +133,6 @@ fn Wheel.times(self, slowest: Slowest) -> List<Duration> {
   times
 }
 
-// Makes the same moves on both kinds of encoder.
-fn repeat_on_both(edit lines: Rig, edit counter: CounterRig, times: [Duration], way: Int) {
-  for time in times {
-    lines.jump(way, after: time)
-    counter.watched_jump(way, after: time)
-  }
-}
-
 test "two turns in a row change the spacing just if neither has a pause" (
   wheel: Wheel,
   turns: List<Slowest>,
@@ -148,27 +140,26 @@ test "two turns in a row change the spacing just if neither has a pause" (
   is_forward: Bool,
 ) {
   way = if is_forward { 1 } else { -1 }
-  settings = Settings { counts_per_turn: wheel.counts, stop_timeout: 10s }
-  var lines = Rig.new(settings), counter = CounterRig.new(settings)
+  var rig = DualRig.new(Settings { counts_per_turn: wheel.counts, stop_timeout: 10s })
 
   // The first count only starts the timing. Two even turns after it teach gaps of one count.
   var learned = Int(starts_learned), widest = 1.0, was_unpaused = false
-  repeat_on_both(edit lines, edit counter, List.filled(1 + 2 * learned * wheel.counts, 1ms), way)
+  rig.turn(way * (1 + 2 * learned * wheel.counts), 1ms)
 
   for slowest in turns {
-    before = lines.encoder.spacing()
-    repeat_on_both(edit lines, edit counter, wheel.times(slowest), way)
-    expect counter.encoder.spacing() == lines.encoder.spacing()
+    before = rig.lines.encoder.spacing()
+    for time in wheel.times(slowest) { rig.jump(way, after: time) }
+    expect rig.is_in_agreement()
 
     is_unpaused = slowest is :just_under | :at_limit
     if was_unpaused and is_unpaused {
       learned += 1
       widest += (4.0 - widest) / F64(min(learned, 8))
-      expect lines.encoder.spacing() is some(widths)
+      expect rig.lines.encoder.spacing() is some(widths)
         and widths.max() is some(width)
         and width.is_near(widest, 0.001)
     } else {
-      expect lines.encoder.spacing() == before
+      expect rig.lines.encoder.spacing() == before
     }
 
     was_unpaused = is_unpaused

@@ -1,6 +1,6 @@
 // An encoder is given a new timeout, window and smoothing while it runs.
 import tachometer { CounterEncoder, Settings }
-import ./signals { CounterRig, Rig }
+import ./signals { CounterRig, DualRig, Rig }
 import ./spacing { is_spaced_as, spin, uneven }
 
 const settings = Settings { counts_per_turn: 96 }
@@ -117,19 +117,15 @@ test "neither a longer timeout nor bounce after it brings back a speed that was 
 }
 
 test "a longer window doesn't undo a fade, and nor does the next count" {
-  var lines = Rig.new(settings), counter = CounterRig.new(settings)
-  for (counts, after) in List.filled(40, (1, 1ms)) + [(0, 50ms)] {
-    lines.jump(counts, after)
-    counter.watched_jump(counts, after)
-  }
-
-  lines.retune(Settings { ..settings, window: 100ms })
-  counter.retune(Settings { ..settings, window: 100ms })
-  expect lines.reading().speed == 40.0 and counter.reading().speed == 40.0
+  var rig = DualRig.new(settings)
+  rig.turn(40, 1ms)
+  rig.jump(0, after: 50ms)
+  rig.retune(Settings { ..settings, window: 100ms })
+  for reading in rig.readings() { expect reading.speed == 40.0 }
 
   // That count takes up the new window, so what was left is held for all of it.
-  lines.jump(1, after: 0s)
-  expect lines.reading().speed == 40.0 and lines.reading(after: 100ms).speed == 40.0
+  rig.jump(1, after: 0s)
+  expect rig.lines.reading().speed == 40.0 and rig.lines.reading(after: 100ms).speed == 40.0
 }
 
 test "a longer window doesn't ride out a step back that has already ended the speed" {

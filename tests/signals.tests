@@ -37,6 +37,9 @@ pub data CounterRig { encoder: CounterEncoder, shaft: Int = 0, now: Duration = 0
 
 const modulus = 65_536
 
+// A move that a CounterRig's encoder can't give a direction.
+pub const half_range = modulus / 2
+
 pub fn CounterRig.new(settings: Settings) -> CounterRig {
   CounterRig { encoder: CounterEncoder.new(settings, modulus, 0s, 0) }
 }
@@ -54,9 +57,51 @@ pub fn CounterRig.watched_jump(edit self, counts: Int, after: Duration) {
   @jump(counts, after: 0s)
 }
 
+// Gives an index pulse that was latched this many counts forward of where the shaft is.
+pub fn CounterRig.index_pulse(edit self, offset: Int = 0) {
+  @encoder.index_pulse((@shaft + offset).floor_mod(modulus))
+}
+
 // Takes the three settings that can be changed.
 pub fn CounterRig.retune(edit self, to: Settings) {
   @encoder.retune(to.stop_timeout, to.window, to.smoothing)
 }
 
 pub fn CounterRig.reading(self, after: Duration = 0s) -> Reading { @encoder.reading(@now + after) }
+
+// One shaft that's wired to both kinds of encoder. The counter sees each count as it comes.
+pub data DualRig { lines: Rig, counter: CounterRig }
+
+pub fn DualRig.new(settings: Settings) -> DualRig {
+  DualRig { lines: Rig.new(settings), counter: CounterRig.new(settings) }
+}
+
+pub fn DualRig.now(self) -> Duration { @lines.now }
+
+pub fn DualRig.jump(edit self, counts: Int, after: Duration) {
+  @lines.jump(counts, after)
+  @counter.watched_jump(counts, after)
+}
+
+pub fn DualRig.turn(edit self, counts: Int, interval: Duration) {
+  for _ in 0..counts.abs() { @jump(counts.sign(), interval) }
+}
+
+pub fn DualRig.index_pulse(edit self) {
+  @lines.encoder.index_pulse()
+  @counter.index_pulse()
+}
+
+pub fn DualRig.retune(edit self, to: Settings) {
+  @lines.retune(to)
+  @counter.retune(to)
+}
+
+pub fn DualRig.readings(self, after: Duration = 0s) -> List<Reading> {
+  [@lines.reading(after), @counter.reading(after)]
+}
+
+// Whether both encoders give the same reading and the same spacing.
+pub fn DualRig.is_in_agreement(self) -> Bool {
+  @lines.reading() == @counter.reading() and @lines.encoder.spacing() == @counter.encoder.spacing()
+}

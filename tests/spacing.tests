@@ -1,6 +1,6 @@
 import random
 import tachometer { CounterEncoder, Settings }
-import ./signals { CounterRig, Rig }
+import ./signals { CounterRig, DualRig, Rig }
 
 const settings = Settings { counts_per_turn: 8, smoothing: 0s }
 pub const uneven = [1.3, 0.7, 1.0, 0.4, 2.5, 0.6, 0.9, 0.6]
@@ -127,18 +127,11 @@ test "either encoder forgets the spacing just if an index is out by more than th
   index_tolerance = each(0, 1)
   way = each(1, -1)
   lost = each(-3..=4)
-  tolerant = Settings { ..settings, index_tolerance }
-  var lines = Rig.new(tolerant), counter = CounterRig.new(tolerant)
-  lines.encoder.index_pulse()
-  counter.encoder.index_pulse(0)
-  for _ in 0..24 - way * lost {
-    lines.jump(way, after: 10ms)
-    counter.watched_jump(way, after: 10ms)
-  }
-
-  lines.encoder.index_pulse()
-  counter.encoder.index_pulse(counter.shaft.floor_mod(65_536))
-  for spacing in [lines.encoder.spacing(), counter.encoder.spacing()] {
+  var rig = DualRig.new(Settings { ..settings, index_tolerance })
+  rig.index_pulse()
+  rig.turn(24 * way - lost, 10ms)
+  rig.index_pulse()
+  for spacing in [rig.lines.encoder.spacing(), rig.counter.encoder.spacing()] {
     expect (spacing is none) == (lost.abs() > index_tolerance)
   }
 }

@@ -1,7 +1,7 @@
 // A shaft that turns steadily has to read as its true speed, however unevenly its pulses come.
 import random
 import tachometer { Reading, Settings }
-import ./signals { CounterRig, Rig }
+import ./signals { CounterRig, DualRig, Rig }
 
 test "a clock that ticks more slowly than the window doesn't lower the speed" {
   var rig = Rig.new(Settings { counts_per_turn: 96, resolution: 20ms })
@@ -18,16 +18,13 @@ test "pulses that are stamped in bursts, within the resolution, don't lower the 
   way = each(1, -1)
   usual = Settings { counts_per_turn: 96, resolution: 20ms }
   settings = each(usual, Settings { ..usual, smoothing: 0s })
-  var lines = Rig.new(settings), counter = CounterRig.new(settings)
+  var rig = DualRig.new(settings)
   for burst in 1..=50 {
     for count in 0..30 {
-      wait = burst * 20ms + count * 100us - lines.now
-      lines.jump(way, after: wait)
-      counter.watched_jump(way, after: wait)
+      rig.jump(way, after: burst * 20ms + count * 100us - rig.now())
       if burst <= 20 { continue }
 
-      expect lines.reading().speed.is_near(F64(1500 * way), 1.0)
-      expect counter.reading().speed.is_near(F64(1500 * way), 1.0)
+      for reading in rig.readings() { expect reading.speed.is_near(F64(1500 * way), 1.0) }
     }
   }
 }
@@ -55,7 +52,7 @@ test "timestamps that are within the resolution give the true speed, just before
   settings = Settings { counts_per_turn: 4096, resolution, smoothing }
   speed = F64(way) / per_count.float_seconds()
 
-  var lines = Rig.new(settings), counter = CounterRig.new(settings), rng = random.new(1)
+  var rig = DualRig.new(settings), rng = random.new(1)
   for count in 1..2 * smoothing / per_count {
     time = count * per_count
     stamp = match stamping {
@@ -63,14 +60,12 @@ test "timestamps that are within the resolution give the true speed, just before
       :late_at_random => time + rng.below(resolution.micros() + 1) * 1us
     }
 
-    wait = max(stamp - lines.now, 0s)
+    wait = max(stamp - rig.now(), 0s)
     for (counts, after) in [(0, wait), (way, 0s)] {
-      lines.jump(counts, after)
-      counter.jump(counts, after)
+      rig.jump(counts, after)
       if time < smoothing { continue }
 
-      expect (lines.reading().speed / speed).is_near(1.0, 0.05)
-      expect (counter.reading().speed / speed).is_near(1.0, 0.05)
+      for reading in rig.readings() { expect (reading.speed / speed).is_near(1.0, 0.05) }
     }
   }
 }
@@ -185,20 +180,17 @@ test "equal bursts of any size, one in each resolution, settle at their true spe
   speed = F64(way * burst.size) / resolution.float_seconds()
   apart = resolution * burst.percent / (100 * burst.size)
 
-  var lines = Rig.new(settings), counter = CounterRig.new(settings), method_changes = 0
+  var rig = DualRig.new(settings), method_changes = 0
   settled_at = 6 * (window + resolution) + 10 * smoothing
   for n in 0..2 * settled_at / resolution * burst.size {
-    wait = n / burst.size * resolution + n % burst.size * apart - lines.now
-    before = lines.reading(after: wait)
-    lines.jump(way, after: wait)
-    counter.watched_jump(way, after: wait)
-    if lines.now < settled_at { continue }
+    wait = n / burst.size * resolution + n % burst.size * apart - rig.now()
+    before = rig.lines.reading(after: wait)
+    rig.jump(way, after: wait)
+    if rig.now() < settled_at { continue }
 
-    for reading in [before, lines.reading(), counter.reading()] {
-      expect (reading.speed / speed).is_near(1.0, 0.01)
-    }
+    for reading in [before] + rig.readings() { expect (reading.speed / speed).is_near(1.0, 0.01) }
 
-    method_changes += Int(lines.reading().method != before.method)
+    method_changes += Int(rig.lines.reading().method != before.method)
   }
 
   // A speed that settles just on a threshold may cross it late, but never goes back and forth.
