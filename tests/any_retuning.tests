@@ -1,17 +1,7 @@
 // Retunes both encoders at any point, and compares them with ones that were treated otherwise.
 import tachometer { Reading, Settings }
+import ./draws { Span, time_or_zero }
 import ./signals { CounterRig, DualRig, Rig }
-
-// The paces and the settings are drawn from the same few times, so that they often tie.
-table Span | time: Duration {
-  racing   | 100us
-  quick    | 1ms
-  brisk    | 4ms
-  easy     | 10ms
-  slow     | 40ms
-  creeping | 600ms
-  crawling | 3s
-}
 
 data Tuning { stop_timeout: Span, window: Span, smoothing: Span? }
 
@@ -20,7 +10,7 @@ fn Tuning.settings(self) -> Settings {
     counts_per_turn: 4,
     stop_timeout: @stop_timeout.time,
     window: @window.time,
-    smoothing: @smoothing?.time else 0s,
+    smoothing: time_or_zero(@smoothing),
   }
 }
 

@@ -1,5 +1,6 @@
 // Contact bounce adds no speed, whichever way the shaft goes on.
 import tachometer { Settings }
+import ./draws { WindowMs }
 import ./signals { CounterRig, Rig }
 
 const settings = Settings { counts_per_turn: 96 }
@@ -104,8 +105,6 @@ fn compare_with_bounce(
     }
   }
 }
-
-type WindowMs = Int where 1 <= it <= 100
 
 test "bounce changes no speed if the shaft rests for over a window before it turns round" (
   counts: List<Count>,

@@ -1,5 +1,6 @@
 // A counter's speed as the shaft starts, stops and turns round, with many counts in a snapshot.
 import tachometer { Settings }
+import ./draws { Span, time_or_zero }
 import ./signals { CounterRig, DualRig, half_range }
 
 const settings = Settings { counts_per_turn: 4096 }
@@ -81,18 +82,8 @@ test "a snapshot that's an error adds nothing to the speed" {
   expect rig.reading().speed == 40.0
 }
 
-// These are on both sides of the window and of the timeout.
-table Pace | time: Duration {
-  at_once  | 0s
-  racing   | 100us
-  brisk    | 3ms
-  slow     | 40ms
-  creeping | 600ms
-  stopped  | 1s
-}
-
 // Generated lists are short, so each item is a stretch of steady movement.
-data Stretch { counts: Int where -9 <= it <= 9, pace: Pace, times: Int where 1 <= it <= 20 }
+data Stretch { counts: Int where -9 <= it <= 9, pace: Span?, times: Int where 1 <= it <= 20 }
 
 const short_turn = Settings { counts_per_turn: 4 }
 
@@ -102,7 +93,7 @@ test "a counter that sees each count as it comes reads just as the lines do" (
   var rig = DualRig.new(short_turn)
   for stretch in stretches {
     for _ in 0..stretch.times {
-      rig.jump(stretch.counts.sign(), after: stretch.pace.time)
+      rig.jump(stretch.counts.sign(), after: time_or_zero(stretch.pace))
       expect rig.is_in_agreement()
     }
   }
@@ -112,8 +103,8 @@ test "the same snapshots backward give the opposite speed" (stretches: List<Stre
   var rig = CounterRig.new(short_turn), mirror = CounterRig.new(short_turn)
   for stretch in stretches {
     for _ in 0..stretch.times {
-      rig.jump(stretch.counts, after: stretch.pace.time)
-      mirror.jump(-stretch.counts, after: stretch.pace.time)
+      rig.jump(stretch.counts, after: time_or_zero(stretch.pace))
+      mirror.jump(-stretch.counts, after: time_or_zero(stretch.pace))
       expect mirror.reading().speed == -rig.reading().speed
       expect mirror.reading().method == rig.reading().method
     }
@@ -126,7 +117,7 @@ test "whatever came before, steady snapshots settle on the true speed" (
 ) {
   var rig = CounterRig.new(settings)
   for stretch in stretches {
-    for _ in 0..stretch.times { rig.jump(stretch.counts, after: stretch.pace.time) }
+    for _ in 0..stretch.times { rig.jump(stretch.counts, after: time_or_zero(stretch.pace)) }
   }
 
   for _ in 0..250 { rig.jump(counts, after: 4ms) }

@@ -1,7 +1,7 @@
 // Compares both encoders with a plain model of homing and loading, over any mix of calls.
 import tachometer { Reading, Settings }
 import ./signals { CounterRig, Rig, half_range }
-import ./spacing { is_spaced_as }
+import ./wheels { is_spaced_as }
 
 data Wheel {
   counts_per_turn: Int where 1 <= it <= 8,

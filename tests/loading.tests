@@ -1,8 +1,7 @@
 // A loaded spacing is lined up by the index, and takes the place of learning.
 import tachometer { Settings }
-import ./saving { saved }
 import ./signals { CounterRig, Rig }
-import ./spacing { is_spaced_as, scaled, spin, uneven }
+import ./wheels { is_spaced_as, saved, scaled, spin, uneven }
 
 const settings = Settings { counts_per_turn: 8, smoothing: 0s }
 const one_wide_gap = [5.9, 0.3, 0.3, 0.3, 0.3, 0.3, 0.3, 0.3]

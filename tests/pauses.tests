@@ -1,7 +1,7 @@
 // A shaft that waits at the same place in every turn mustn't have the wait learned as a wide gap.
 import tachometer { CounterEncoder, Settings }
 import ./signals { DualRig, Rig }
-import ./spacing { is_spaced_as, uneven }
+import ./wheels { is_spaced_as, uneven }
 
 // The times for the counts of one turn, of which all but the first are alike.
 fn turn_of(counts: Int, first: Duration, others: Duration) -> List<Duration> {

@@ -1,7 +1,7 @@
 // An encoder is given a new timeout, window and smoothing while it runs.
 import tachometer { CounterEncoder, Settings }
 import ./signals { CounterRig, DualRig, Rig }
-import ./spacing { is_spaced_as, spin, uneven }
+import ./wheels { is_spaced_as, spin, uneven }
 
 const settings = Settings { counts_per_turn: 96 }
 

@@ -1,12 +1,9 @@
 // The spacing is saved by angle, so that the index can line it up again.
 import tachometer { Settings }
 import ./signals { CounterRig, Rig }
-import ./spacing { is_spaced_as, scaled, spin, uneven }
+import ./wheels { is_spaced_as, saved, scaled, spin, uneven }
 
 const settings = Settings { counts_per_turn: 8 }
-
-// The uneven wheel, from an index at position 3.
-pub const saved = [0.4, 2.5, 0.6, 0.9, 0.6, 1.3, 0.7, 1.0]
 
 test "what's learned is saved by angle, once there is one" {
   var rig = Rig.new(settings)

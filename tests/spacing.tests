@@ -1,26 +1,9 @@
 import random
 import tachometer { CounterEncoder, Settings }
 import ./signals { CounterRig, DualRig, Rig }
+import ./wheels { is_spaced_as, scaled, spin, uneven }
 
 const settings = Settings { counts_per_turn: 8, smoothing: 0s }
-pub const uneven = [1.3, 0.7, 1.0, 0.4, 2.5, 0.6, 0.9, 0.6]
-
-// Moves over gaps of these widths, taking `pace` for each evenly spaced count.
-pub fn spin(edit rig: Rig, widths: [F64], counts: Int, pace: Duration) {
-  for _ in 0..counts.abs() {
-    rig.jump(counts.sign(), after: scaled(pace, widths[rig.shaft.floor_mod(widths.size)]))
-  }
-}
-
-pub fn scaled(time: Duration, factor: F64) -> Duration {
-  ((F64(time.micros()) * factor).round().to_int() else panic("a test's times are short")) * 1us
-}
-
-pub fn is_spaced_as(spacing: List<F64>?, widths: [F64], tolerance: F64 = 1e-9) -> Bool {
-  learned = spacing else return false
-  learned.size == widths.size
-    and widths.size.all_below(gap => learned[gap].is_near(widths[gap], tolerance))
-}
 
 test "two steady turns teach the spacing, in either direction and from any mark" {
   way = each(1, -1)

@@ -1,6 +1,7 @@
 // A shaft that turns steadily has to read as its true speed, however unevenly its pulses come.
 import random
 import tachometer { Reading, Settings }
+import ./draws { Gap, WindowMs }
 import ./signals { CounterRig, DualRig, Rig }
 
 test "a clock that ticks more slowly than the window doesn't lower the speed" {
@@ -33,11 +34,6 @@ test "pulses that are stamped in bursts, within the resolution, don't lower the 
 type Stamping = by_ticks | late_at_random
 
 type ResolutionMs = Int where 1 <= it <= 40
-
-// The time for one count, from 256us to 65ms. Generated numbers alone would mostly be slow.
-data Gap { bits: Int where 8 <= it <= 16 }
-
-fn Gap.time(self) -> Duration { (1 << @bits) * 1us }
 
 test "timestamps that are within the resolution give the true speed, just before a pulse or after" (
   stamping: Stamping,
@@ -162,8 +158,6 @@ test "pulses that are stamped in bursts read their true speed, by one method" {
 
 // Evenly spaced counts that take up some of each `resolution`, from none of it to all.
 data Burst { size: Int where 1 <= it <= 60, percent: Int where 0 <= it <= 100 }
-
-type WindowMs = Int where 1 <= it <= 100
 
 test "equal bursts of any size, one in each resolution, settle at their true speed" (
   burst: Burst,
