@@ -1,9 +1,56 @@
-// Contact bounce adds no speed, whichever way the shaft goes on.
+// Contact bounce and vibration cross one mark over and over, which mustn't add to the speed.
 import tachometer { Settings }
 import ./draws { WindowMs }
 import ./signals { CounterRig, Rig }
 
 const settings = Settings { counts_per_turn: 96 }
+
+// No test here goes far enough for this wheel's spacing to be learned.
+const long_turn = Settings { counts_per_turn: 4096 }
+
+test "contact bounce doesn't disturb the speed" {
+  var rig = Rig.new(long_turn)
+  rig.turn(2, 50ms)
+  for _ in 0..20 {
+    for (counts, after) in [(-1, 100us), (1, 200us), (-1, 300us), (1, 400us), (1, 49ms)] {
+      rig.jump(counts, after)
+      expect rig.reading().speed.is_near(20.0, 1e-9)
+    }
+  }
+}
+
+test "a step back is ridden out for a window, and no longer" {
+  var rig = Rig.new(long_turn)
+  rig.turn(2, 125ms)
+  rig.turn(-1, 1ms)
+  expect rig.reading(after: 9ms).speed == 8.0
+  expect rig.reading(after: 9ms + 1us).speed == 0.0
+}
+
+test "a shaft that vibrates on a mark has stopped, and starts afresh when it moves on" {
+  var rig = Rig.new(long_turn)
+  rig.turn(5, 10ms)
+  for _ in 0..500 {
+    rig.turn(-1, 1ms)
+    rig.turn(1, 1ms)
+  }
+
+  expect rig.reading().speed == 0.0
+  rig.turn(1, 125ms)
+  expect rig.reading().speed == 8.0
+}
+
+test "vibration doesn't keep the old speed alive for the next pulse" {
+  var rig = Rig.new(long_turn)
+  rig.turn(1000, 100us)
+  for _ in 0..249 {
+    rig.turn(-1, 1ms)
+    rig.turn(1, 1ms)
+  }
+
+  rig.turn(1, 2ms)
+  expect rig.reading().speed.is_near(2.0, 0.1)
+}
 
 // A step of one count either way, and when it comes.
 type Step = (Duration, Int)
@@ -161,4 +208,11 @@ test "a count within the timeout of the last bounce isn't zero, and is timed fro
   for way in [-1, 1] { rig.turn(way, 2ms) }
   rig.turn(1, 996ms)
   expect rig.reading().speed == 1.0
+}
+
+test "a counter that has rocked on a mark past the timeout is timed from its last crossing" {
+  var rig = CounterRig.new(long_turn)
+  for counts in [10, -1, 1] { rig.jump(counts, after: 400ms) }
+  rig.jump(1, after: 250ms)
+  expect rig.reading().speed == 4.0
 }

@@ -1,3 +1,4 @@
+// The index pulse exposes lost counts.
 import tachometer { CounterEncoder, Settings }
 import ./signals { Rig }
 

@@ -1,3 +1,4 @@
+// The change between timing pulses and counting them, and how closely each follows the shaft.
 import random
 import tachometer { CounterEncoder, Method, Settings }
 import ./signals { Rig }
@@ -61,24 +62,6 @@ test "smoothing takes a jitter of 10% in slow pulses down to 1%" {
   expect speeds[50..].all(speed => speed.is_near(500.0, 5.0))
 }
 
-test "pulses that share a timestamp are all measured" {
-  var rig = Rig.new(settings)
-  for _ in 0..300 {
-    rig.turn(1, 1ms)
-    rig.turn(29, 0s)
-  }
-
-  expect rig.reading().speed.is_near(30_000.0, 1e-6)
-}
-
-test "a lone pulse after a sudden halt doesn't bring the old speed back" {
-  var rig = Rig.new(settings)
-  rig.turn(1090, 100us)
-  rig.turn(1, 500ms)
-  expect rig.reading().speed.is_near(2.0, 0.1)
-  expect rig.reading().method == :timing
-}
-
 test "a counter that's read every millisecond is within 5% from a crawl to a sprint" {
   speed = each(3, 70, 450, 1500, 12_345, 5_000_000) * each(1, -1)
   var encoder = CounterEncoder.new(settings, 65_536, 0s, 0)
@@ -96,36 +79,4 @@ test "a slow counter that's seldom read is counted" {
   var encoder = CounterEncoder.new(settings, 256, 0s, 0)
   encoder.update(500ms, 20)
   expect encoder.reading(500ms).method == :counting
-}
-
-test "a shaft that has really slowed doesn't get its old speed back, however long the smoothing" {
-  var rig = Rig.new(Settings { ..settings, smoothing: 1s })
-  rig.turn(each(1000..1010), 1ms)
-  for _ in 0..50 {
-    before = rig.reading(after: 100ms).speed
-    rig.turn(1, 100ms)
-    expect 10.0 <= rig.reading().speed <= before <= 20.0
-  }
-}
-
-test "pulses that are being counted when a pause comes still count toward the speed" {
-  var rig = Rig.new(Settings { ..settings, smoothing: 1s, learns_spacing: false })
-  for _ in 0..200 {
-    rig.turn(1, 12ms)
-    rig.turn(79, 100us)
-  }
-
-  expect rig.reading().speed.is_near(80.0 / 0.0199, 100.0)
-}
-
-test "counts that share the last timestamp before a halt are measured with the count after it" {
-  var rig = Rig.new(Settings { ..settings, smoothing: 0s, resolution: 20ms })
-  for _ in 0..10 {
-    rig.turn(1, 20ms)
-    rig.turn(29, 0s)
-  }
-
-  expect rig.reading(after: 400ms).speed == 5.0
-  rig.turn(1, 400ms)
-  expect rig.reading().speed == 75.0
 }

@@ -1,3 +1,4 @@
+// The position, the direction and the errors, from either kind of input.
 import tachometer { CounterEncoder, Lines, QuadratureEncoder, Settings }
 import ./signals { lines_at }
 

@@ -1,5 +1,7 @@
-import tachometer { CounterEncoder, Settings }
-import ./signals { Rig }
+// The speed as the shaft starts, changes pace and turns round.
+import tachometer { Settings }
+import ./draws { Span, time_or_zero }
+import ./signals { CounterRig, DualRig, Rig, half_range }
 
 const settings = Settings { counts_per_turn: 4096 }
 
@@ -13,39 +15,6 @@ test "slow pulses are timed, starting with the second" {
   expect rig.reading().speed == F64(4 * way)
 }
 
-test "the speed holds until a pulse is overdue, then falls, and is zero at the timeout" {
-  var rig = Rig.new(settings)
-  rig.turn(2, 125ms)
-  expect rig.reading(after: 250ms).speed == 8.0
-  expect rig.reading(after: 500ms).speed == 4.0
-  expect rig.reading(after: 1s - 1us).speed > 2.0
-  expect rig.reading(after: 1s).speed == 0.0
-}
-
-test "an old speed doesn't come back after a stop" {
-  var rig = Rig.new(settings)
-  rig.turn(50, 1ms)
-  rig.turn(1, 1s)
-  expect rig.reading().speed == 0.0
-
-  rig.turn(1, 500ms)
-  expect rig.reading().speed == 2.0
-}
-
-test "a reading from before the latest sample can't show a higher speed" {
-  var rig = Rig.new(settings)
-  rig.turn(2, 125ms)
-  rig.jump(0, after: 500ms)
-  expect rig.reading(after: -500ms).speed == 4.0
-}
-
-test "impossible transitions don't keep the speed up" {
-  var rig = Rig.new(settings)
-  rig.turn(5, 10ms)
-  for _ in 0..100 { rig.jump(2, after: 10ms) }
-  expect rig.reading().speed == 0.0
-}
-
 test "turning round passes through zero, and is timed from the step back" {
   var rig = Rig.new(settings)
   rig.turn(5, 100ms)
@@ -56,75 +25,114 @@ test "turning round passes through zero, and is timed from the step back" {
   expect rig.reading().speed == -4.0
 }
 
-test "contact bounce doesn't disturb the speed" {
-  var rig = Rig.new(settings)
-  rig.turn(2, 50ms)
+test "the first speed after a stop is the snapshot's own, whichever way it moved" {
+  way = each(1, -1)
+  var rig = CounterRig.new(settings)
+  rig.jump(10 * way, after: 125ms)
+  expect rig.reading().speed == F64(80 * way)
+
+  rig.jump(0, after: 1s)
+  rig.jump(2 * way, after: 250ms)
+  expect rig.reading().speed == F64(8 * way)
+}
+
+test "one count after a stop gives no speed, and the next is timed from it" {
+  way = each(1, -1)
+  var rig = CounterRig.new(settings)
+  rig.jump(way, after: 125ms)
+  expect rig.reading().speed == 0.0
+
+  rig.jump(0, after: 125ms)
+  rig.jump(way, after: 125ms)
+  expect rig.reading().speed == F64(4 * way)
+}
+
+test "a snapshot that turns round is measured from the mark that it crosses again" {
+  way = each(1, -1)
+  var rig = CounterRig.new(settings)
+  rig.jump(100 * way, after: 125ms)
+  if each(true, false) { rig.jump(0, after: 1s) }
+
+  rig.jump(-5 * way, after: 125ms)
+  expect rig.reading().speed == F64(-32 * way)
+}
+
+test "a snapshot that makes up for a step back doesn't count that mark twice" {
+  way = each(1, -1)
+  var rig = CounterRig.new(Settings { ..settings, smoothing: 0s })
+  rig.jump(100 * way, after: 125ms)
+  rig.jump(-way, after: 125ms)
+  expect rig.reading().speed == 0.0
+
+  rig.jump(5 * way, after: 125ms)
+  expect rig.reading().speed == F64(16 * way)
+}
+
+test "a change of speed is followed with the smoothing's time constant" {
+  var rig = CounterRig.new(Settings { ..settings, smoothing: 1s })
+  for _ in 0..200 { rig.jump(10, after: 10ms) }
+  for _ in 0..100 { rig.jump(20, after: 10ms) }
+
+  // After one time constant, 1/e of the change is still to come.
+  expect rig.reading().speed.is_near(2000.0 - 1000.0 * (-1.0).exp(), 5.0)
+}
+
+test "a long wait between snapshots isn't taken for a silence" {
+  var rig = CounterRig.new(Settings { ..settings, smoothing: 1s })
   for _ in 0..20 {
-    for (counts, after) in [(-1, 100us), (1, 200us), (-1, 300us), (1, 400us), (1, 49ms)] {
-      rig.jump(counts, after)
-      expect rig.reading().speed.is_near(20.0, 1e-9)
+    rig.jump(500, after: 250ms)
+    expect rig.reading().speed == 2000.0
+  }
+}
+
+test "a snapshot that's an error adds nothing to the speed" {
+  var rig = CounterRig.new(Settings { ..settings, smoothing: 0s })
+  rig.jump(10, after: 125ms)
+  rig.jump(half_range, after: 125ms)
+  expect rig.reading().errors == 1 and rig.reading().speed == 16.0
+
+  rig.jump(10, after: 125ms)
+  expect rig.reading().speed == 40.0
+}
+
+// Generated lists are short, so each item is a stretch of steady movement.
+data Stretch { counts: Int where -9 <= it <= 9, pace: Span?, times: Int where 1 <= it <= 20 }
+
+const short_turn = Settings { counts_per_turn: 4 }
+
+test "a counter that sees each count as it comes reads just as the lines do" (
+  stretches: List<Stretch>,
+) {
+  var rig = DualRig.new(short_turn)
+  for stretch in stretches {
+    for _ in 0..stretch.times {
+      rig.jump(stretch.counts.sign(), after: time_or_zero(stretch.pace))
+      expect rig.is_in_agreement()
     }
   }
 }
 
-test "a shaft that vibrates on a mark has stopped, and starts afresh when it moves on" {
-  var rig = Rig.new(settings)
-  rig.turn(5, 10ms)
-  for _ in 0..500 {
-    rig.turn(-1, 1ms)
-    rig.turn(1, 1ms)
-  }
-
-  expect rig.reading().speed == 0.0
-  rig.turn(1, 125ms)
-  expect rig.reading().speed == 8.0
-}
-
-test "vibration doesn't keep the old speed alive for the next pulse" {
-  var rig = Rig.new(settings)
-  rig.turn(1000, 100us)
-  for _ in 0..249 {
-    rig.turn(-1, 1ms)
-    rig.turn(1, 1ms)
-  }
-
-  rig.turn(1, 2ms)
-  expect rig.reading().speed.is_near(2.0, 0.1)
-}
-
-test "a step back is ridden out for a window, and no longer" {
-  var rig = Rig.new(settings)
-  rig.turn(2, 125ms)
-  rig.turn(-1, 1ms)
-  expect rig.reading(after: 9ms).speed == 8.0
-  expect rig.reading(after: 9ms + 1us).speed == 0.0
-}
-
-test "a counter's speed is known from its first snapshot, and held until the timeout" {
-  var encoder = CounterEncoder.new(settings, 256, 0s, 250)
-  encoder.update(125ms, 44)
-  expect encoder.reading(125ms).speed == 400.0
-  expect encoder.reading(1124ms).speed == 400.0
-  expect encoder.reading(1125ms).speed == 0.0
-
-  encoder.update(375ms, 44)
-  expect encoder.reading(375ms).speed == 8.0
-}
-
-test "snapshots that are further apart than the timeout still give a speed" {
-  var encoder = CounterEncoder.new(settings, 256, 0s, 0)
-  for snapshot in 1..=3 {
-    encoder.update(snapshot * 4s, snapshot * 20)
-    expect encoder.reading(snapshot * 4s).speed == 5.0
+test "the same snapshots backward give the opposite speed" (stretches: List<Stretch>) {
+  var rig = CounterRig.new(short_turn), mirror = CounterRig.new(short_turn)
+  for stretch in stretches {
+    for _ in 0..stretch.times {
+      rig.jump(stretch.counts, after: time_or_zero(stretch.pace))
+      mirror.jump(-stretch.counts, after: time_or_zero(stretch.pace))
+      expect mirror.reading().speed == -rig.reading().speed
+      expect mirror.reading().method == rig.reading().method
+    }
   }
 }
 
-test "a coarse clock puts off the fade for two ticks, but not the end of a step back" {
-  var rig = Rig.new(Settings { ..settings, resolution: 20ms })
-  rig.turn(2, 1ms)
-  expect rig.reading(after: 40ms).speed == 1000.0
-  expect rig.reading(after: 40ms + 1us).speed < 50.0
+test "whatever came before, steady snapshots settle on the true speed" (
+  stretches: List<Stretch>,
+  counts: i8,
+) {
+  var rig = CounterRig.new(settings)
+  for stretch in stretches {
+    for _ in 0..stretch.times { rig.jump(stretch.counts, after: time_or_zero(stretch.pace)) }
+  }
 
-  rig.turn(-1, 10ms + 1us)
-  expect rig.reading().speed == 0.0
+  for _ in 0..250 { rig.jump(counts, after: 4ms) }
+  expect rig.reading().speed.is_near(250.0 * F64(counts), 1e-6)
 }

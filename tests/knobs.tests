@@ -150,3 +150,14 @@ test "a knob that starts out of step is true from its first measurement of whole
     }
   }
 }
+
+test "a knob with detents has no dip if the window covers a detent" {
+  var rig =
+    Rig.new(Settings { counts_per_turn: 96, window: 100ms, smoothing: 2s, learns_spacing: false })
+  for detent in 0..100 {
+    rig.turn(1, 88ms)
+    if detent >= 50 { expect rig.reading().speed.is_near(40.0, 2.0) }
+    rig.turn(3, 4ms)
+    if detent >= 50 { expect rig.reading(after: 88ms).speed.is_near(40.0, 2.0) }
+  }
+}

@@ -1,3 +1,4 @@
+// Uneven spacing is learned from steady turns, and taken out of the speed.
 import random
 import tachometer { CounterEncoder, Settings }
 import ./signals { CounterRig, DualRig, Rig }

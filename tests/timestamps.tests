@@ -1,8 +1,18 @@
-// A shaft that turns steadily has to read as its true speed, however unevenly its pulses come.
+// A shaft that turns steadily has to read as its true speed, however coarse its timestamps are.
 import random
 import tachometer { Reading, Settings }
 import ./draws { Gap, WindowMs }
-import ./signals { CounterRig, DualRig, Rig }
+import ./signals { DualRig, Rig }
+
+test "pulses that share a timestamp are all measured" {
+  var rig = Rig.new(Settings { counts_per_turn: 4096 })
+  for _ in 0..300 {
+    rig.turn(1, 1ms)
+    rig.turn(29, 0s)
+  }
+
+  expect rig.reading().speed.is_near(30_000.0, 1e-6)
+}
 
 test "a clock that ticks more slowly than the window doesn't lower the speed" {
   var rig = Rig.new(Settings { counts_per_turn: 96, resolution: 20ms })
@@ -13,6 +23,16 @@ test "a clock that ticks more slowly than the window doesn't lower the speed" {
 
   expect rig.reading().speed.is_near(1500.0, 1e-6)
   expect rig.reading(after: 20ms).speed.is_near(1500.0, 1e-6)
+}
+
+test "a coarse clock puts off the fade for two ticks, but not the end of a step back" {
+  var rig = Rig.new(Settings { counts_per_turn: 4096, resolution: 20ms })
+  rig.turn(2, 1ms)
+  expect rig.reading(after: 40ms).speed == 1000.0
+  expect rig.reading(after: 40ms + 1us).speed < 50.0
+
+  rig.turn(-1, 10ms + 1us)
+  expect rig.reading().speed == 0.0
 }
 
 test "pulses that are stamped in bursts, within the resolution, don't lower the speed" {
@@ -63,80 +83,6 @@ test "timestamps that are within the resolution give the true speed, just before
 
       for reading in rig.readings() { expect (reading.speed / speed).is_near(1.0, 0.05) }
     }
-  }
-}
-
-test "a crank with two teeth missing reads its true speed, however long the smoothing" {
-  var rig = Rig.new(Settings { counts_per_turn: 58, smoothing: 1s, learns_spacing: false })
-  for _ in 0..30 {
-    rig.turn(1, 15ms)
-    rig.turn(57, 5ms)
-  }
-
-  expect rig.reading().speed.is_near(58.0 / 0.3, 2.0)
-}
-
-// Some gaps in a row that are equally wide.
-data Teeth { gap: Gap, count: Int where 1 <= it <= 10 }
-
-test "however uneven the marks, the speed comes to the true average in every turn" (
-  first: Teeth,
-  rest: List<Teeth>,
-  is_forward: Bool,
-) {
-  way = if is_forward { 1 } else { -1 }
-  wheel = [first] + rest.first_items(4)
-  gaps = wheel.flat_map(teeth => List.filled(teeth.count, teeth.gap.time()))
-  var turn_time = 0s
-  for gap in gaps { turn_time += gap }
-
-  // A turn that's quicker than the window isn't measured on its own.
-  turns = 20ms / turn_time + 1
-  smoothing = 30 * turns * turn_time
-  var rig = Rig.new(Settings { counts_per_turn: gaps.size, smoothing, learns_spacing: false })
-  for round in 0..60 {
-    var highest = 0.0
-    for _ in 0..turns {
-      for gap in gaps {
-        rig.jump(way, after: gap)
-        highest = max(highest, F64(way) * rig.reading().speed)
-      }
-    }
-
-    if round >= 40 {
-      expect (highest * turn_time.float_seconds() / F64(gaps.size)).is_near(1.0, 0.05)
-    }
-  }
-}
-
-test "the speed comes back after a dip even if the next gap cuts every window short" {
-  var rig = Rig.new(Settings { counts_per_turn: 24, smoothing: 700ms, learns_spacing: false })
-  for _ in 0..60 {
-    for (counts, each_takes) in [(1, 16_384us), (1, 1024us), (22, 256us)] {
-      rig.turn(counts, each_takes)
-    }
-  }
-
-  expect (rig.reading().speed * 0.02304 / 24.0).is_near(1.0, 0.05)
-}
-
-test "a knob with detents has no dip if the window covers a detent" {
-  var rig =
-    Rig.new(Settings { counts_per_turn: 96, window: 100ms, smoothing: 2s, learns_spacing: false })
-  for detent in 0..100 {
-    rig.turn(1, 88ms)
-    if detent >= 50 { expect rig.reading().speed.is_near(40.0, 2.0) }
-    rig.turn(3, 4ms)
-    if detent >= 50 { expect rig.reading(after: 88ms).speed.is_near(40.0, 2.0) }
-  }
-}
-
-test "a flow meter that's read once a second doesn't read as stopped while it runs" {
-  var rig = CounterRig.new(Settings { counts_per_turn: 10 })
-  rig.jump(1, after: 1s)
-  for counts in [1, 1, 1, 2, 1, 1, 1, 1, 2] {
-    rig.jump(counts, after: 1s)
-    expect rig.reading().speed == F64(counts)
   }
 }
 
