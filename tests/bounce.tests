@@ -216,3 +216,17 @@ test "a counter that has rocked on a mark past the timeout is timed from its las
   rig.jump(1, after: 250ms)
   expect rig.reading().speed == 4.0
 }
+
+test "a glitch on the line that's next to change is taken for a count and a step back" {
+  var rig = Rig.new(settings)
+  rig.turn(10, 100ms)
+  rig.jump(1, after: 1ms)
+  rig.jump(-1, after: 2us)
+  expect rig.encoder.reading(1004ms).speed.is_near(57.14, 0.005)
+  expect rig.encoder.reading(1051ms).speed == 0.0
+
+  for (time, speed) in [(1100ms, 20.20), (1200ms, 5.48), (1300ms, 9.96)] {
+    rig.jump(1, after: time - rig.now)
+    expect rig.reading().speed.is_near(speed, 0.005)
+  }
+}

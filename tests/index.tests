@@ -50,6 +50,19 @@ test "a loss of half a turn is reported" {
   expect encoder.index_pulse(50) == 50
 }
 
+test "a stray pulse at half a turn makes two losses, which add a whole turn" {
+  var encoder = CounterEncoder.new(settings, 256, 0s, 0)
+  expect encoder.index_pulse(0) == 0
+  for (time, count) in [(10ms, 50), (20ms, 100)] {
+    encoder.update(time, count)
+    expect encoder.index_pulse(count) == 50
+  }
+
+  reading = encoder.reading(20ms)
+  expect reading.position == 100 and reading.lost_counts == 100 and reading.index_mismatches == 2
+  expect reading.angle == 0 and reading.turns == 2
+}
+
 test "a latched count that can't be placed is refused" {
   var encoder = CounterEncoder.new(settings, 256, 0s, 5)
   expect encoder.index_pulse(256) fails :count_out_of_range

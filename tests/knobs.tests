@@ -121,6 +121,24 @@ test "a shaft that has really sped up shows it once the bunch has lasted as long
   expect speed_after_bunch(80ms, 20, quick: 4ms) == 250.0
 }
 
+test "a count that's quick because its loaded gap is narrow isn't bunched" {
+  var rig = Rig.new(Settings { ..settings, counts_per_turn: 4, smoothing: 0s })
+  rig.encoder.index_pulse()
+  rig.encoder.load_spacing([3.52, 0.16, 0.16, 0.16])
+  for time in [88ms, 4ms, 4ms, 4ms, 88ms] { rig.jump(1, after: time) }
+  expect rig.reading().speed.is_near(40.0, 0.005)
+
+  rig.jump(1, after: 2ms)
+  expect rig.reading().speed.is_near(80.0, 0.005)
+}
+
+test "soft detents look like changes of pace, and read too fast" {
+  var rig = Rig.new(Settings { ..settings, learns_spacing: false })
+  times = List.filled_by(160, n => if n % 4 == 0 { 60ms } else { 15ms })
+  readings = readings_through(edit rig, times, 1)[50..3200]
+  expect (readings.sum(reading => reading.speed) / F64(readings.size)).round() == 52.0
+}
+
 test "a knob whose gap outlasts the window reads too fast, until its spacing is learned" {
   var rig = Rig.new(settings)
   readings = readings_through(edit rig, detents(40, gap: 120ms), 1)

@@ -78,6 +78,20 @@ test "one hesitation in a long turn isn't taken for a wide gap" {
   expect is_spaced_as(rig.encoder.spacing(), [1.0; 400])
 }
 
+test "one slow patch is learned as spacing, if its turn is alike enough to the one before" {
+  var rig = Rig.new(Settings { counts_per_turn: 1000 }), speeds = List<F64>()
+  for (counts, each_takes) in [(1881, 1ms), (100, 1450us), (20, 1ms), (1, 2s)] {
+    rig.turn(counts, each_takes)
+  }
+
+  for _ in 0..1000 {
+    rig.turn(1, 1ms)
+    speeds.push(rig.reading().speed.round())
+  }
+
+  expect speeds.min() == 943.0 and speeds.max() == 1352.0
+}
+
 test "an error or a misplaced index starts the learning again" {
   var rig = Rig.new(settings)
   rig.encoder.index_pulse()

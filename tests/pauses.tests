@@ -90,6 +90,27 @@ test "two missing teeth are learned" {
   expect is_spaced_as(rig.encoder.spacing(), [2.9] + List.filled(57, 2.9 / 3.0))
 }
 
+test "two missing teeth are a pause at four counts a tooth, but can be loaded" {
+  times = turn_of(232, first: 45ms, others: 5ms)
+  var rig = Rig.new(Settings { counts_per_turn: 232, smoothing: 0s })
+  rig.encoder.index_pulse()
+  repeat(edit rig, times, 5)
+  expect rig.encoder.spacing() is none
+
+  rig.encoder.load_spacing([8.7] + List.filled(231, 29.0 / 30.0))
+  for time in times {
+    rig.jump(1, after: time)
+    expect rig.reading().speed.is_near(193.33, 0.005)
+  }
+}
+
+test "with four counts in a turn, even a long wait is learned as a gap" {
+  var rig = Rig.new(Settings { counts_per_turn: 4 })
+  repeat(edit rig, turn_of(4, first: 900ms, others: 25ms), 5)
+  expect is_spaced_as(rig.encoder.spacing(), [3.69, 0.10, 0.10, 0.10], tolerance: 0.005)
+  expect rig.reading().speed.is_near(4.10, 0.005)
+}
+
 test "what was learned is kept through turns with a pause" {
   var rig = Rig.new(Settings { counts_per_turn: 8 })
   repeat(edit rig, [13ms, 7ms, 10ms, 4ms, 25ms, 6ms, 9ms, 6ms], 3)

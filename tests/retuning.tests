@@ -186,3 +186,23 @@ test "a longer window doesn't let a snapshot bring back a speed that a step back
   rig.jump(2, after: 50ms)
   expect rig.reading().speed == 10.0
 }
+
+test "a longer timeout lets a counter's next count be timed, but the ended speed stays ended" {
+  var rig = CounterRig.new(settings)
+  for _ in 0..5 { rig.jump(500, after: 10ms) }
+  expect rig.reading().speed.is_near(50_000.0, 0.005) and rig.reading(after: 1s).speed == 0.0
+
+  rig.encoder.retune(stop_timeout: 5s, window: 10ms, smoothing: 2s)
+  rig.jump(1, after: 2s)
+  expect rig.reading().speed == 0.5
+}
+
+test "a longer window says at once which crossings are bounce" {
+  (window, speed) = each((100ms, -41.67), (settings.window, -250.0))
+  var rig = Rig.new(settings)
+  rig.turn(10, 4ms)
+  if window != settings.window { rig.retune(Settings { ..settings, window }) }
+
+  for (way, after) in [(-1, 200ms), (1, 10ms), (-1, 10ms), (-1, 4ms)] { rig.jump(way, after) }
+  expect rig.reading().speed.is_near(speed, 0.005)
+}

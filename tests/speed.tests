@@ -77,6 +77,16 @@ test "a change of speed is followed with the smoothing's time constant" {
   expect rig.reading().speed.is_near(2000.0 - 1000.0 * (-1.0).exp(), 5.0)
 }
 
+test "noise of one count either way isn't smoothed, since each turn round starts afresh" {
+  var rig = CounterRig.new(Settings { counts_per_turn: 96, smoothing: 2s }), speeds = List<F64>()
+  for tick in 1..=4000 {
+    rig.jump(tick / 10 + [0, 1, 0, -1][tick % 4] - rig.shaft, after: 1ms)
+    if tick > 3000 { speeds.push(rig.reading().speed) }
+  }
+
+  expect speeds.min() == -1000.0 and speeds.max() == 1000.0
+}
+
 test "a long wait between snapshots isn't taken for a silence" {
   var rig = CounterRig.new(Settings { ..settings, smoothing: 1s })
   for _ in 0..20 {
