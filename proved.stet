@@ -4,11 +4,12 @@
 part proofs/homing, proofs/loading, proofs/lost_counts, proofs/moving, proofs/retuning
 
 import ./core/index { Index }
+import ./core/settings { Tuning }
 import ./core/speed { has_faded }
 import ./core/tracker { Tracker }
 import ./core/wrapping
 import ./tachometer {
-  CounterEncoder, Interval, Lines, Modulus, QuadratureEncoder, Reading, Settings, TimeConstant,
+  CounterEncoder, Interval, Lines, Modulus, QuadratureEncoder, Reading, Settings,
 }
 
 // Where the shaft really was when a sample was taken.
@@ -90,25 +91,17 @@ pub type CounterInput =
   | retune(Tuning)
   | load(List<F64>)
 
-pub data Tuning { stop_timeout: Interval, window: Interval, smoothing: TimeConstant }
-
 // Whether two settings differ only in what can be retuned.
 spec fn is_same_hardware(a: Settings, b: Settings) -> Bool {
   a == Settings { ..b, stop_timeout: a.stop_timeout, window: a.window, smoothing: a.smoothing }
 }
 
-fn Tuning.of(settings: Settings) -> Tuning {
+fn shorter(a: Tuning, b: Tuning) -> Tuning {
   Tuning {
-    stop_timeout: settings.stop_timeout,
-    window: settings.window,
-    smoothing: settings.smoothing,
+    stop_timeout: min(a.stop_timeout, b.stop_timeout),
+    window: min(a.window, b.window),
+    smoothing: min(a.smoothing, b.smoothing),
   }
-}
-
-fn Tuning.shorten(edit self, other: Tuning) {
-  @stop_timeout = min(@stop_timeout, other.stop_timeout)
-  @window = min(@window, other.window)
-  @smoothing = min(@smoothing, other.smoothing)
 }
 
 // The reading at the end of a stretch with no pulse, and the shortest values that were in use in
@@ -151,7 +144,7 @@ pub fn wait_on_lines(
       :rehome => encoder.rehome()
       :retune(to) => {
         encoder.retune(to.stop_timeout, to.window, to.smoothing)
-        shortest.shorten(to)
+        shortest = shorter(shortest, to)
       }
       :load(widths) => encoder.load_spacing(widths) catch _ { continue }
     }
@@ -159,7 +152,7 @@ pub fn wait_on_lines(
 
   spec from = max(now, old encoder.tracker.sampled_at)
   spec to = max(later, encoder.tracker.sampled_at)
-  proof speed.never_rises(encoder.tracker.speedometer, from, from, to, to, encoder.tracker.settings)
+  proof speed.never_rises(encoder.tracker.speedometer, from, from, to, to)
   Wait { reading: encoder.reading(later), shortest }
 }
 
@@ -197,7 +190,7 @@ pub fn wait_on_counter(
       :rehome => encoder.rehome()
       :retune(to) => {
         encoder.retune(to.stop_timeout, to.window, to.smoothing)
-        shortest.shorten(to)
+        shortest = shorter(shortest, to)
       }
       :load(widths) => encoder.load_spacing(widths) catch _ { continue }
     }
@@ -205,14 +198,7 @@ pub fn wait_on_counter(
 
   spec from = old encoder.tracker.sampled_at
   spec to = encoder.tracker.sampled_at
-  proof speed.never_rises(
-    encoder.tracker.speedometer,
-    max(now, from),
-    from,
-    max(later, to),
-    to,
-    encoder.tracker.settings,
-  )
+  proof speed.never_rises(encoder.tracker.speedometer, max(now, from), from, max(later, to), to)
   Wait { reading: encoder.reading(later), shortest }
 }
 
@@ -223,9 +209,7 @@ spec fn is_timed_out(tracker: Tracker, shortest: Tuning, now: Duration) -> Bool 
 }
 
 spec fn has_only_waited(before: Tracker, after: Tracker, shortest: Tuning) -> Bool {
-  after.speedometer.is_cut_from(
-    before.speedometer, shortest.stop_timeout, shortest.window, shortest.smoothing,
-  )
+  after.speedometer.is_cut_from(before.speedometer, shortest)
     and shortest.stop_timeout <= min(before.settings.stop_timeout, after.settings.stop_timeout)
     and shortest.window <= min(before.settings.window, after.settings.window)
     and after.direction == before.direction

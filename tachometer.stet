@@ -10,7 +10,7 @@ must not panic
 
 import ./core/pulse
 import ./core/quadrature
-import ./core/settings as options
+import ./core/settings as options { Tuning }
 import ./core/speed
 import ./core/tracker { Tracker }
 import ./core/wrapping
@@ -86,10 +86,10 @@ pub fn QuadratureEncoder.retune(
   window: Interval,
   smoothing: TimeConstant,
 ) {
-  claim @tracker.is_retuned_from(old @tracker, stop_timeout, window, smoothing)
+  claim @tracker.is_retuned_from(old @tracker, Tuning { stop_timeout, window, smoothing })
   claim if @tracker.settings == old @tracker.settings { identical(self, old self) }
 
-  @tracker.retune(stop_timeout, window, smoothing)
+  @tracker.retune(Tuning { stop_timeout, window, smoothing })
 }
 
 // Returns the position and the speed, taking it that the lines haven't changed since the last
@@ -200,10 +200,10 @@ pub fn CounterEncoder.retune(
   window: Interval,
   smoothing: TimeConstant,
 ) {
-  claim @tracker.is_retuned_from(old @tracker, stop_timeout, window, smoothing)
+  claim @tracker.is_retuned_from(old @tracker, Tuning { stop_timeout, window, smoothing })
   claim if @tracker.settings == old @tracker.settings { identical(self, old self) }
 
-  @tracker.retune(stop_timeout, window, smoothing)
+  @tracker.retune(Tuning { stop_timeout, window, smoothing })
 }
 
 // Returns the position and the speed. Nothing is known of the time since the last snapshot, so the

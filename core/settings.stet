@@ -28,3 +28,20 @@ pub data Settings {
   // apart.
   resolution: Interval = 1us,
 }
+
+// The settings that can be changed while an encoder runs.
+pub data Tuning { stop_timeout: Interval, window: Interval, smoothing: TimeConstant }
+
+pub fn Tuning.of(settings: Settings) -> Tuning {
+  claim result.applied_to(settings) == settings
+
+  Tuning {
+    stop_timeout: settings.stop_timeout,
+    window: settings.window,
+    smoothing: settings.smoothing,
+  }
+}
+
+pub fn Tuning.applied_to(self, settings: Settings) -> Settings {
+  Settings { ..settings, stop_timeout: @stop_timeout, window: @window, smoothing: @smoothing }
+}

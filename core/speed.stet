@@ -6,7 +6,7 @@
 
 import ./crossings { Crossings }
 import ./pulse { Direction, Distance, Magnitude, Pulse, Stride, Travel, min_distance }
-import ./settings { Interval, Settings, TimeConstant }
+import ./settings { Interval, Tuning }
 
 // Timing measures the speed at every pulse that can be timed on its own. Counting adds pulses up
 // for a window, which it starts and ends on a pulse, so that no fraction of a count is left over.
@@ -57,55 +57,55 @@ type Run {
   window: Interval,
 }
 
-pub type Speedometer { run: Run? = none }
+pub type Speedometer { resolution: Interval, run: Run? = none }
 
-pub fn Speedometer.new() -> Speedometer { Speedometer {} }
+pub fn Speedometer.new(resolution: Interval) -> Speedometer { Speedometer { resolution } }
 
-pub fn Speedometer.update(edit self, pulse: Pulse, travel: Travel, settings: Settings) {
+pub fn Speedometer.update(edit self, pulse: Pulse, travel: Travel, tuning: Tuning) {
   proved require pulse.quiet_until <= pulse.time,
     if @run is some(run) { run.is_sound(pulse.quiet_until) }
   proved require travel is :new_mark(_) or pulse.is_single()
 
   claim @has_followed(pulse.direction(), pulse.time)
-  claim if (old self).is_within(settings) { @is_within(settings) }
+  claim if (old self).is_within(tuning) { @is_within(tuning) }
   claim @has_taken(
     old self,
     pulse.time,
     pulse.quiet_until,
     pulse.counts,
     travel is :new_mark(_),
-    settings,
+    tuning,
   )
 
   // A lone count has only the one before it to be timed from, so it takes a stop that was really
   // seen to give that up. It may have come at any time since the last sample.
   silent_until = if pulse.is_single() { pulse.quiet_until } else { pulse.time }
-  if edit @run is some(run) and silent_until - run.crossings.last_at() < settings.stop_timeout {
-    run.follow(pulse, travel, settings)
+  if edit @run is some(run) and silent_until - run.crossings.last_at() < tuning.stop_timeout {
+    run.follow(pulse, travel, tuning, @resolution)
   } else if travel is :new_mark(stride) and not pulse.is_single() {
-    var started = Run.new(pulse.direction(), pulse.quiet_until, settings)
-    started.advance(pulse, stride, settings)
+    var started = Run.new(pulse.direction(), pulse.quiet_until, tuning)
+    started.advance(pulse, stride, tuning, @resolution)
     @run = started
   } else {
     // One count after a stop gives nothing to measure.
-    @run = Run.new(pulse.direction(), pulse.time, settings)
+    @run = Run.new(pulse.direction(), pulse.time, tuning)
   }
 }
 
-// Takes what's shorter in the new settings at once. A longer timeout or window has to wait for a
+// Takes what's shorter in the new tuning at once. A longer timeout or window has to wait for a
 // new mark, since it could bring back a speed that has already been read as lower.
-pub fn Speedometer.retune(edit self, settings: Settings) {
+pub fn Speedometer.retune(edit self, tuning: Tuning) {
   if edit @run is some(run) {
-    run.stop_timeout = min(run.stop_timeout, settings.stop_timeout)
-    run.window = min(run.window, settings.window)
-    run.memory = min(run.memory, settings.smoothing)
+    run.stop_timeout = min(run.stop_timeout, tuning.stop_timeout)
+    run.window = min(run.window, tuning.window)
+    run.memory = min(run.memory, tuning.smoothing)
   }
 }
 
 // Returns the speed in counts a second, given that no pulse arrived up to `quiet_until`.
-pub fn Speedometer.speed(self, now: Duration, quiet_until: Duration, settings: Settings) -> F64 {
+pub fn Speedometer.speed(self, now: Duration, quiet_until: Duration) -> F64 {
   claim if @run is some(current) and not current.has_stopped(now) {
-    size = current.speed_after(quiet_until - current.reached_at, settings)
+    size = current.speed_after(quiet_until - current.reached_at, @resolution)
     (result > 0.0) == (size > 0.0 and current.heading is :forward)
       and (result < 0.0) == (size > 0.0 and current.heading is :backward)
       and result.abs() == size
@@ -116,7 +116,7 @@ pub fn Speedometer.speed(self, now: Duration, quiet_until: Duration, settings: S
   run = @run else return 0.0
   if run.has_stopped(now) { return 0.0 }
 
-  magnitude = run.speed_after(quiet_until - run.reached_at, settings)
+  magnitude = run.speed_after(quiet_until - run.reached_at, @resolution)
   match run.heading {
     :forward => magnitude
     :backward => 0.0 - magnitude  // Negating would turn 0 into -0.
@@ -128,36 +128,36 @@ pub fn Speedometer.method(self, now: Duration) -> Method? {
   if run.has_stopped(now) { none } else { run.method }
 }
 
-fn Run.new(heading: Direction, time: Duration, settings: Settings) -> Run {
+fn Run.new(heading: Direction, time: Duration, tuning: Tuning) -> Run {
   Run {
     heading,
     reached_at: time,
     crossings: Crossings.new(time),
     lead: Gap { ended_at: time },
     pending_since: time,
-    stop_timeout: settings.stop_timeout,
-    window: settings.window,
+    stop_timeout: tuning.stop_timeout,
+    window: tuning.window,
   }
 }
 
-fn Run.follow(edit self, pulse: Pulse, travel: Travel, settings: Settings) {
+fn Run.follow(edit self, pulse: Pulse, travel: Travel, tuning: Tuning, resolution: Interval) {
   proved require pulse.quiet_until <= pulse.time, @is_sound(pulse.quiet_until)
 
   // Bounce and vibration cross one mark over and over. Timing that would give a huge speed.
   :new_mark(stride) = travel else {
-    @crossings.cross_back(pulse.time, settings.window)
+    @crossings.cross_back(pulse.time, tuning.window)
     @is_behind_mark = pulse.direction() != @heading
     return
   }
 
-  if pulse.direction() != @heading or pulse.time - @reached_at >= settings.stop_timeout {
-    self = Run.new(pulse.direction(), @left_mark_at(pulse, settings.window), settings)
+  if pulse.direction() != @heading or pulse.time - @reached_at >= tuning.stop_timeout {
+    self = Run.new(pulse.direction(), @left_mark_at(pulse, tuning.window), tuning)
   } else if @has_stopped(pulse.time) {
     // A shorter timeout has ended the old speed, but the present one lets this count be timed.
-    self = Run.new(@heading, @reached_at, settings)
+    self = Run.new(@heading, @reached_at, tuning)
   }
 
-  @advance(pulse, stride, settings)
+  @advance(pulse, stride, tuning, resolution)
 }
 
 // When the shaft left the furthest mark, on its way to the new one that this pulse reaches.
@@ -172,26 +172,26 @@ fn Run.left_mark_at(self, pulse: Pulse, window: Interval) -> Duration {
   min(crossed_at, with_pulse.true_time(window))
 }
 
-fn Run.advance(edit self, pulse: Pulse, stride: Stride, settings: Settings) {
+fn Run.advance(edit self, pulse: Pulse, stride: Stride, tuning: Tuning, resolution: Interval) {
   proved require pulse.quiet_until <= pulse.time, @is_sound(pulse.quiet_until)
 
   claim @is_sound(pulse.time) and @reached_at == pulse.time and not @is_behind_mark
   claim @heading == old @heading
-  claim @stop_timeout == settings.stop_timeout and @window == settings.window
-  claim if old @memory <= settings.smoothing { @memory <= settings.smoothing }
+  claim @stop_timeout == tuning.stop_timeout and @window == tuning.window
+  claim if old @memory <= tuning.smoothing { @memory <= tuning.smoothing }
   claim if pulse.time > (old @crossings).last_at() { @estimate > 0.0 }
-  claim if identical(old self, Run.new(@heading, old @reached_at, settings))
+  claim if identical(old self, Run.new(@heading, old @reached_at, tuning))
       and pulse.time > old @reached_at {
     identical(@estimate, stride.distance / (pulse.time - old @reached_at).float_seconds())
   }
 
   // The silence is judged as the readings judged it, and only then is a longer wait taken up.
-  @catch_up(pulse.quiet_until - @reached_at, settings)
-  @stop_timeout = settings.stop_timeout
-  @window = settings.window
+  @catch_up(pulse.quiet_until - @reached_at, tuning, resolution)
+  @stop_timeout = tuning.stop_timeout
+  @window = tuning.window
 
   gap = Gap { ended_at: pulse.time, took: pulse.time - @reached_at, distance: stride.distance }
-  is_bunched = @is_bunched(gap, settings)
+  is_bunched = @is_bunched(gap, resolution)
   if not is_bunched { @lead = gap }
 
   @reached_at = pulse.time
@@ -205,13 +205,13 @@ fn Run.advance(edit self, pulse: Pulse, stride: Stride, settings: Settings) {
   if elapsed == 0s { return }
 
   // A measurement waits for a pulse that's fit to end it, as long as there's a speed to show.
-  if @estimate > 0.0 and (is_bunched or is_too_soon(elapsed, @method, settings)) {
+  if @estimate > 0.0 and (is_bunched or is_too_soon(elapsed, @method, tuning, resolution)) {
     @give_back(elapsed)
   } else {
-    @measure(elapsed, settings)
+    @measure(elapsed, tuning)
 
     // A counter can't be counted over less than the time between its snapshots.
-    window = max(settings.window, pulse.blind_time())
+    window = max(tuning.window, pulse.blind_time())
     @method = next_method(@method, counts_in_window: @estimate * window.float_seconds())
   }
 }
@@ -219,28 +219,28 @@ fn Run.advance(edit self, pulse: Pulse, stride: Stride, settings: Settings) {
 // Whether a gap is one of the quick ones after a wide one, as at a knob's detent. Measuring only
 // where a wide gap ends takes in whole detents. The shaft may really have sped up, so a bunch lasts
 // no longer than its wide gap did, which has to be within the time that a speed is held for anyway.
-fn Run.is_bunched(self, gap: Gap, settings: Settings) -> Bool {
-  gap.ended_at - @lead.ended_at < @lead.took <= @hold_time(settings)
+fn Run.is_bunched(self, gap: Gap, resolution: Interval) -> Bool {
+  gap.ended_at - @lead.ended_at < @lead.took <= @hold_time(resolution)
     and bunch_ratio * gap.micros_per_count() < @lead.micros_per_count()
 }
 
 // Goes on from the speed that a silence has left, so that a lone pulse after a sudden halt doesn't
 // bring the old speed back. For the same reason, a window that the halt cut short is measured
 // first.
-fn Run.catch_up(edit self, silence: Duration, settings: Settings) {
+fn Run.catch_up(edit self, silence: Duration, tuning: Tuning, resolution: Interval) {
   cut_short = @reached_at - @pending_since
-  if silence > @hold_time(settings) and cut_short > 0s { @measure(cut_short, settings) }
-  @estimate = @speed_after(silence, settings)
+  if silence > @hold_time(resolution) and cut_short > 0s { @measure(cut_short, tuning) }
+  @estimate = @speed_after(silence, resolution)
 }
 
 // Blends the pending travel into the estimate. Weighing by time, and not by pulse, keeps short
 // intervals from pulling the average up.
-fn Run.measure(edit self, elapsed: Interval, settings: Settings) {
+fn Run.measure(edit self, elapsed: Interval, tuning: Tuning) {
   @average = blend(@average, @memory, @pending_distance, elapsed)
   @estimate = blend(@estimate, @memory, @pending_distance, elapsed)
   @give_back(elapsed)
 
-  @memory = min(@memory + elapsed, settings.smoothing)
+  @memory = min(@memory + elapsed, tuning.smoothing)
   @pending_since = @reached_at
   @pending_distance = 0.0
 }
@@ -276,14 +276,14 @@ fn blend(estimate: Magnitude, memory: Duration, distance: Magnitude, elapsed: In
 
 // Where a pulse is stamped within one `resolution` means nothing, so only whole ones count. Bursts
 // that come once in each are then measured between pulses at the same place in theirs.
-fn is_too_soon(elapsed: Interval, method: Method, settings: Settings) -> Bool {
+fn is_too_soon(elapsed: Interval, method: Method, tuning: Tuning, resolution: Interval) -> Bool {
   shortest = match method {
-    :timing => settings.resolution
-    :counting => settings.window
+    :timing => resolution
+    :counting => tuning.window
   }
 
   // The first test spares most fast pulses a division.
-  elapsed < shortest or elapsed - elapsed % settings.resolution < shortest
+  elapsed < shortest or elapsed - elapsed % resolution < shortest
 }
 
 fn next_method(method: Method, counts_in_window: F64) -> Method {
@@ -297,19 +297,19 @@ fn next_method(method: Method, counts_in_window: F64) -> Method {
 
 fn Run.has_stopped(self, now: Duration) -> Bool { now - @reached_at >= @stop_timeout }
 
-fn Run.speed_after(self, silence: Duration, settings: Settings) -> F64 {
+fn Run.speed_after(self, silence: Duration, resolution: Interval) -> F64 {
   claim 0.0 <= result <= @estimate
   claim if @estimate > 0.0 and not @is_behind_mark { result > 0.0 }
 
   if @is_behind_mark and silence > @window { return 0.0 }
-  if silence <= @hold_time(settings) { return @estimate }
+  if silence <= @hold_time(resolution) { return @estimate }
   min(@estimate, speed_limit(@next_gap, silence))
 }
 
 // The longest silence that's no sign of slowing down. Timestamps can make a gap seem longer by the
 // resolution. That stays within this time if the gap is the shorter of the two, and otherwise
 // within `overdue_gaps`.
-fn Run.hold_time(self, settings: Settings) -> Duration { max(@window, 2 * settings.resolution) }
+fn Run.hold_time(self, resolution: Interval) -> Duration { max(@window, 2 * resolution) }
 
 fn speed_limit(gap: Distance, silence: Interval) -> F64 {
   claim result > 0.0
@@ -324,29 +324,25 @@ pub spec fn Speedometer.is_quiet_since(self, time: Duration) -> Bool {
   if @run is some(run) { run.reached_at <= time } else { true }
 }
 
-// Whether it waits and remembers for no longer than the settings allow.
-pub spec fn Speedometer.is_within(self, settings: Settings) -> Bool {
+// Whether it waits and remembers for no longer than the tuning allows.
+pub spec fn Speedometer.is_within(self, tuning: Tuning) -> Bool {
   run = @run else return true
-  run.stop_timeout <= settings.stop_timeout
-    and run.window <= settings.window
-    and run.memory <= settings.smoothing
+  run.stop_timeout <= tuning.stop_timeout
+    and run.window <= tuning.window
+    and run.memory <= tuning.smoothing
 }
 
 // Whether this is `before`, after retunings whose shortest values were these.
-pub spec fn Speedometer.is_cut_from(
-  self,
-  before: Speedometer,
-  stop_timeout: Interval,
-  window: Interval,
-  smoothing: TimeConstant,
-) -> Bool {
+pub spec fn Speedometer.is_cut_from(self, before: Speedometer, shortest: Tuning) -> Bool {
+  if @resolution != before.resolution { return false }
+
   run = @run else return before.run is none
   last = before.run else return false
   identical(run, Run {
     ..last,
-    stop_timeout: min(last.stop_timeout, stop_timeout),
-    window: min(last.window, window),
-    memory: min(last.memory, smoothing),
+    stop_timeout: min(last.stop_timeout, shortest.stop_timeout),
+    window: min(last.window, shortest.window),
+    memory: min(last.memory, shortest.smoothing),
   })
 }
 
@@ -371,19 +367,19 @@ pub spec fn Speedometer.has_taken(
   quiet_until: Duration,
   counts: Int,
   is_new_mark: Bool,
-  settings: Settings,
+  tuning: Tuning,
 ) -> Bool {
   run = @run else return false
   is_timed = (counts.abs() > 1 and quiet_until < time)
     or (before.run is some(last)
       and last.crossings.last_at() < time
-      and quiet_until - last.crossings.last_at() < settings.stop_timeout)
+      and quiet_until - last.crossings.last_at() < tuning.stop_timeout)
   run.crossings.last_at() == time
     and if is_new_mark {
       run.reached_at == time
         and not run.is_behind_mark
         and (run.estimate > 0.0 or not is_timed)
-        and run.stop_timeout == settings.stop_timeout
+        and run.stop_timeout == tuning.stop_timeout
     } else {
       true
     }
@@ -395,27 +391,28 @@ pub proof fn never_rises(
   quiet_until: Duration,
   later: Duration,
   later_quiet_until: Duration,
-  settings: Settings,
 ) {
   require now <= later, quiet_until <= later_quiet_until
 
-  claim has_faded(
-    meter.speed(now, quiet_until, settings),
-    to: meter.speed(later, later_quiet_until, settings),
-  )
+  claim has_faded(meter.speed(now, quiet_until), to: meter.speed(later, later_quiet_until))
 
   if meter.run is some(run) {
-    silence_slows(run, quiet_until - run.reached_at, later_quiet_until - run.reached_at, settings)
+    silence_slows(
+      run,
+      quiet_until - run.reached_at,
+      later_quiet_until - run.reached_at,
+      meter.resolution,
+    )
   }
 }
 
 // Whether a speed has stayed the same or moved toward zero, without changing its sign.
 pub spec fn has_faded(from: F64, to: F64) -> Bool { 0.0 <= to <= from or from <= to <= 0.0 }
 
-proof fn silence_slows(run: Run, short: Duration, long: Duration, settings: Settings) {
+proof fn silence_slows(run: Run, short: Duration, long: Duration, resolution: Interval) {
   require short <= long
 
-  claim 0.0 <= run.speed_after(long, settings) <= run.speed_after(short, settings)
+  claim 0.0 <= run.speed_after(long, resolution) <= run.speed_after(short, resolution)
 
   if short > 0s { limit_falls(run.next_gap, short, long) }
 }

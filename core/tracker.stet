@@ -4,7 +4,7 @@ import ./home { Home }
 import ./index { Index }
 import ./loaded { LoadedSpacing }
 import ./pulse { Direction, Pulse }
-import ./settings { Interval, Settings, TimeConstant }
+import ./settings { Settings, Tuning }
 import ./spacing { Spacing }
 import ./speed { Method, Speedometer }
 import ./watchdog { Watchdog }
@@ -64,7 +64,7 @@ pub type Tracker {
   position: Int = 0,
   pub readonly direction: Direction? = none,
   errors: Int = 0,
-  pub readonly speedometer: Speedometer = Speedometer.new(),
+  pub readonly speedometer: Speedometer,
   // What's been learned. It's left alone while a loaded spacing is in use, and is never seen again,
   // since that only ends at an impossible transition.
   pub readonly spacing: Spacing,
@@ -75,7 +75,7 @@ pub type Tracker {
 }
   claim @speedometer.is_quiet_since(@sampled_at)
   claim @speedometer.has_followed(@direction, @sampled_at)
-  claim @speedometer.is_within(@settings)
+  claim @speedometer.is_within(Tuning.of(@settings))
   claim @index.is_within_turn(@settings)
   // The index is expected a whole number of turns from home.
   claim if @home.place is some(place) {
@@ -89,6 +89,7 @@ pub fn Tracker.new(settings: Settings, time: Duration) -> Tracker {
   Tracker {
     settings,
     sampled_at: time,
+    speedometer: Speedometer.new(settings.resolution),
     spacing: Spacing.new(settings),
     watchdog: Watchdog.new(0, settings),
   }
@@ -144,7 +145,7 @@ fn Tracker.measure_move(edit self, counts: Int, quiet_until: Duration) {
     @spacing.update(pulse, @position, marks, @settings)
   }
 
-  @speedometer.update(pulse, travel, @settings)
+  @speedometer.update(pulse, travel, Tuning.of(@settings))
   @direction = pulse.direction()
 }
 
@@ -169,14 +170,9 @@ pub fn Tracker.index_pulse(edit self, offset: Int) -> Int fails Problem {
 
 pub fn Tracker.rehome(edit self) { @home.rehome() }
 
-pub fn Tracker.retune(
-  edit self,
-  stop_timeout: Interval,
-  window: Interval,
-  smoothing: TimeConstant,
-) {
-  @settings = Settings { ..@settings, stop_timeout, window, smoothing }
-  @speedometer.retune(@settings)
+pub fn Tracker.retune(edit self, tuning: Tuning) {
+  @settings = tuning.applied_to(@settings)
+  @speedometer.retune(tuning)
 }
 
 fn Tracker.angle(self) -> Int? { @home.angle(@index.corrected(@position), @settings) }
@@ -228,7 +224,7 @@ pub fn Tracker.reading(self, now: Duration, quiet_until: Duration) -> Reading {
   Reading {
     position: @position,
     direction: @direction,
-    speed: @speedometer.speed(time, max(quiet_until, @sampled_at), @settings),
+    speed: @speedometer.speed(time, max(quiet_until, @sampled_at)),
     method: @speedometer.method(time),
     errors: @errors,
     lost_counts: @index.lost_counts,
@@ -247,16 +243,11 @@ pub spec fn Tracker.has_totals_of(self, reading: Reading) -> Bool {
     and reading.index_mismatches == @index.mismatches
 }
 
-// Whether this is `before` with these three settings, and no other change but to the speedometer.
-pub spec fn Tracker.is_retuned_from(
-  self,
-  before: Tracker,
-  stop_timeout: Interval,
-  window: Interval,
-  smoothing: TimeConstant,
-) -> Bool {
+// Whether this is `before` with this tuning, and no other change but to the speedometer.
+pub spec fn Tracker.is_retuned_from(self, before: Tracker, tuning: Tuning) -> Bool {
+  Tuning { stop_timeout, window, smoothing } = tuning
   @settings == Settings { ..before.settings, stop_timeout, window, smoothing }
-    and @speedometer.is_cut_from(before.speedometer, stop_timeout, window, smoothing)
+    and @speedometer.is_cut_from(before.speedometer, tuning)
     and identical(self, Tracker { ..before, settings: @settings, speedometer: @speedometer })
 }
 
@@ -292,7 +283,7 @@ pub spec fn Tracker.has_measured(
     quiet_until,
     counts,
     not steps_back,
-    @settings,
+    Tuning.of(@settings),
   )
 }
 
