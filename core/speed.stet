@@ -1,10 +1,9 @@
 // Measures speed from the times at which marks are crossed.
 //
-// The estimate only changes when a pulse arrives. Silence can only put a limit on it, and that
-// limit falls as the silence grows, which is why the speed can't rise between pulses. Retuning can
-// only tighten it.
+// The estimate only changes when a pulse arrives. Silence can only put a limit on it.
 
-import ./crossings { Crossings }
+import ./fade { Fade, silence_slows }
+import ./mark { FurthestMark }
 import ./pulse { Direction, Distance, Magnitude, Pulse, Stride, Travel, min_distance }
 import ./settings { Interval, Tuning }
 
@@ -17,10 +16,6 @@ pub type Method = timing | counting
 const start_counting_at = 8.0
 const stop_counting_below = 4.0
 
-// A pulse is overdue once the estimated speed would have covered this many gaps. With just one,
-// any jitter or unevenness would make a steady speed dip before each late pulse.
-const overdue_gaps = 2.0
-
 // A count is bunched if it's over this many times as quick as the gap that came before the bunch.
 const bunch_ratio = 4.0
 
@@ -31,14 +26,8 @@ fn Gap.micros_per_count(self) -> F64 { F64(@took.micros()) / @distance }
 
 // A stretch of movement in one direction, with no stop.
 type Run {
-  heading: Direction,
-  // When the furthest mark was reached.
-  reached_at: Duration,
-  // When that mark was crossed, both then and as the shaft has rocked over it since.
-  crossings: Crossings,
-  is_behind_mark: Bool = false,
-  // The distance from that mark to the next.
-  next_gap: Distance = 1.0,
+  mark: FurthestMark,
+  fade: Fade,
   // The latest gap that wasn't part of a bunch, and so may lead one.
   lead: Gap,
   // The travel that hasn't been measured yet, and when it began.
@@ -51,10 +40,6 @@ type Run {
   // The length of time that those two stand for, which is their weight against a new measurement.
   memory: Duration where it >= 0s = 0s,
   method: Method = :timing,
-  // What a silence is judged by. Each is the shortest that's been in use since the furthest mark
-  // was reached.
-  stop_timeout: Interval,
-  window: Interval,
 }
 
 pub type Speedometer { resolution: Interval, run: Run? = none }
@@ -80,7 +65,7 @@ pub fn Speedometer.update(edit self, pulse: Pulse, travel: Travel, tuning: Tunin
   // A lone count has only the one before it to be timed from, so it takes a stop that was really
   // seen to give that up. It may have come at any time since the last sample.
   silent_until = if pulse.is_single() { pulse.quiet_until } else { pulse.time }
-  if edit @run is some(run) and silent_until - run.crossings.last_at() < tuning.stop_timeout {
+  if edit @run is some(run) and silent_until - run.mark.last_crossed_at() < tuning.stop_timeout {
     run.follow(pulse, travel, tuning, @resolution)
   } else if travel is :new_mark(stride) and not pulse.is_single() {
     var started = Run.new(pulse.direction(), pulse.quiet_until, tuning)
@@ -92,12 +77,10 @@ pub fn Speedometer.update(edit self, pulse: Pulse, travel: Travel, tuning: Tunin
   }
 }
 
-// Takes what's shorter in the new tuning at once. A longer timeout or window has to wait for a
-// new mark, since it could bring back a speed that has already been read as lower.
+// Takes what's shorter in the new tuning at once. What's longer has to wait for a new mark.
 pub fn Speedometer.retune(edit self, tuning: Tuning) {
   if edit @run is some(run) {
-    run.stop_timeout = min(run.stop_timeout, tuning.stop_timeout)
-    run.window = min(run.window, tuning.window)
+    run.fade.retune(tuning)
     run.memory = min(run.memory, tuning.smoothing)
   }
 }
@@ -105,9 +88,9 @@ pub fn Speedometer.retune(edit self, tuning: Tuning) {
 // Returns the speed in counts a second, given that no pulse arrived up to `quiet_until`.
 pub fn Speedometer.speed(self, now: Duration, quiet_until: Duration) -> F64 {
   claim if @run is some(current) and not current.has_stopped(now) {
-    size = current.speed_after(quiet_until - current.reached_at, @resolution)
-    (result > 0.0) == (size > 0.0 and current.heading is :forward)
-      and (result < 0.0) == (size > 0.0 and current.heading is :backward)
+    size = current.speed_after(quiet_until - current.mark.reached_at, @resolution)
+    (result > 0.0) == (size > 0.0 and current.mark.heading is :forward)
+      and (result < 0.0) == (size > 0.0 and current.mark.heading is :backward)
       and result.abs() == size
   } else {
     result == 0.0
@@ -116,8 +99,8 @@ pub fn Speedometer.speed(self, now: Duration, quiet_until: Duration) -> F64 {
   run = @run else return 0.0
   if run.has_stopped(now) { return 0.0 }
 
-  magnitude = run.speed_after(quiet_until - run.reached_at, @resolution)
-  match run.heading {
+  magnitude = run.speed_after(quiet_until - run.mark.reached_at, @resolution)
+  match run.mark.heading {
     :forward => magnitude
     :backward => 0.0 - magnitude  // Negating would turn 0 into -0.
   }
@@ -130,13 +113,10 @@ pub fn Speedometer.method(self, now: Duration) -> Method? {
 
 fn Run.new(heading: Direction, time: Duration, tuning: Tuning) -> Run {
   Run {
-    heading,
-    reached_at: time,
-    crossings: Crossings.new(time),
+    mark: FurthestMark.new(heading, time),
+    fade: Fade.new(tuning, next_gap: 1.0),
     lead: Gap { ended_at: time },
     pending_since: time,
-    stop_timeout: tuning.stop_timeout,
-    window: tuning.window,
   }
 }
 
@@ -145,59 +125,42 @@ fn Run.follow(edit self, pulse: Pulse, travel: Travel, tuning: Tuning, resolutio
 
   // Bounce and vibration cross one mark over and over. Timing that would give a huge speed.
   :new_mark(stride) = travel else {
-    @crossings.cross_back(pulse.time, tuning.window)
-    @is_behind_mark = pulse.direction() != @heading
+    @mark.rock(pulse, tuning.window)
     return
   }
 
-  if pulse.direction() != @heading or pulse.time - @reached_at >= tuning.stop_timeout {
-    self = Run.new(pulse.direction(), @left_mark_at(pulse, tuning.window), tuning)
+  if pulse.direction() != @mark.heading or pulse.time - @mark.reached_at >= tuning.stop_timeout {
+    self = Run.new(pulse.direction(), @mark.left_at(pulse, tuning.window), tuning)
   } else if @has_stopped(pulse.time) {
     // A shorter timeout has ended the old speed, but the present one lets this count be timed.
-    self = Run.new(@heading, @reached_at, tuning)
+    self = Run.new(@mark.heading, @mark.reached_at, tuning)
   }
 
   @advance(pulse, stride, tuning, resolution)
 }
 
-// When the shaft left the furthest mark, on its way to the new one that this pulse reaches.
-fn Run.left_mark_at(self, pulse: Pulse, window: Interval) -> Duration {
-  crossed_at = @crossings.true_time(window)
-  goes_on = @is_behind_mark == (pulse.direction() != @heading)
-  if goes_on { return crossed_at }
-
-  // A snapshot that turns round crosses that mark once more, which may be the end of some bounce.
-  var with_pulse = copy @crossings
-  with_pulse.cross_back(pulse.quiet_until, window)
-  min(crossed_at, with_pulse.true_time(window))
-}
-
 fn Run.advance(edit self, pulse: Pulse, stride: Stride, tuning: Tuning, resolution: Interval) {
   proved require pulse.quiet_until <= pulse.time, @is_sound(pulse.quiet_until)
 
-  claim @is_sound(pulse.time) and @reached_at == pulse.time and not @is_behind_mark
-  claim @heading == old @heading
-  claim @stop_timeout == tuning.stop_timeout and @window == tuning.window
+  claim @is_sound(pulse.time) and @mark.reached_at == pulse.time and not @mark.is_shaft_behind
+  claim @mark.heading == old @mark.heading
+  claim @fade.shortest_timeout == tuning.stop_timeout and @fade.shortest_window == tuning.window
   claim if old @memory <= tuning.smoothing { @memory <= tuning.smoothing }
-  claim if pulse.time > (old @crossings).last_at() { @estimate > 0.0 }
-  claim if identical(old self, Run.new(@heading, old @reached_at, tuning))
-      and pulse.time > old @reached_at {
-    identical(@estimate, stride.distance / (pulse.time - old @reached_at).float_seconds())
+  claim if pulse.time > (old @mark).last_crossed_at() { @estimate > 0.0 }
+  claim if identical(old self, Run.new(@mark.heading, old @mark.reached_at, tuning))
+      and pulse.time > old @mark.reached_at {
+    identical(@estimate, stride.distance / (pulse.time - old @mark.reached_at).float_seconds())
   }
 
   // The silence is judged as the readings judged it, and only then is a longer wait taken up.
-  @catch_up(pulse.quiet_until - @reached_at, tuning, resolution)
-  @stop_timeout = tuning.stop_timeout
-  @window = tuning.window
+  @catch_up(pulse.quiet_until - @mark.reached_at, tuning, resolution)
+  @fade = Fade.new(tuning, stride.next_gap)
 
-  gap = Gap { ended_at: pulse.time, took: pulse.time - @reached_at, distance: stride.distance }
+  gap = Gap { ended_at: pulse.time, took: pulse.time - @mark.reached_at, distance: stride.distance }
   is_bunched = @is_bunched(gap, resolution)
   if not is_bunched { @lead = gap }
 
-  @reached_at = pulse.time
-  @crossings = Crossings.new(pulse.time)
-  @is_behind_mark = false
-  @next_gap = stride.next_gap
+  @mark = FurthestMark.new(@mark.heading, pulse.time)
   prove @pending_distance + stride.distance >= min_distance
   @pending_distance += stride.distance
 
@@ -220,7 +183,7 @@ fn Run.advance(edit self, pulse: Pulse, stride: Stride, tuning: Tuning, resoluti
 // where a wide gap ends takes in whole detents. The shaft may really have sped up, so a bunch lasts
 // no longer than its wide gap did, which has to be within the time that a speed is held for anyway.
 fn Run.is_bunched(self, gap: Gap, resolution: Interval) -> Bool {
-  gap.ended_at - @lead.ended_at < @lead.took <= @hold_time(resolution)
+  gap.ended_at - @lead.ended_at < @lead.took <= @fade.hold_time(resolution)
     and bunch_ratio * gap.micros_per_count() < @lead.micros_per_count()
 }
 
@@ -228,8 +191,8 @@ fn Run.is_bunched(self, gap: Gap, resolution: Interval) -> Bool {
 // bring the old speed back. For the same reason, a window that the halt cut short is measured
 // first.
 fn Run.catch_up(edit self, silence: Duration, tuning: Tuning, resolution: Interval) {
-  cut_short = @reached_at - @pending_since
-  if silence > @hold_time(resolution) and cut_short > 0s { @measure(cut_short, tuning) }
+  cut_short = @mark.reached_at - @pending_since
+  if silence > @fade.hold_time(resolution) and cut_short > 0s { @measure(cut_short, tuning) }
   @estimate = @speed_after(silence, resolution)
 }
 
@@ -241,7 +204,7 @@ fn Run.measure(edit self, elapsed: Interval, tuning: Tuning) {
   @give_back(elapsed)
 
   @memory = min(@memory + elapsed, tuning.smoothing)
-  @pending_since = @reached_at
+  @pending_since = @mark.reached_at
   @pending_distance = 0.0
 }
 
@@ -295,40 +258,22 @@ fn next_method(method: Method, counts_in_window: F64) -> Method {
   if counts_in_window >= threshold { :counting } else { :timing }
 }
 
-fn Run.has_stopped(self, now: Duration) -> Bool { now - @reached_at >= @stop_timeout }
+fn Run.has_stopped(self, now: Duration) -> Bool { @fade.has_ended(now - @mark.reached_at) }
 
 fn Run.speed_after(self, silence: Duration, resolution: Interval) -> F64 {
-  claim 0.0 <= result <= @estimate
-  claim if @estimate > 0.0 and not @is_behind_mark { result > 0.0 }
-
-  if @is_behind_mark and silence > @window { return 0.0 }
-  if silence <= @hold_time(resolution) { return @estimate }
-  min(@estimate, speed_limit(@next_gap, silence))
-}
-
-// The longest silence that's no sign of slowing down. Timestamps can make a gap seem longer by the
-// resolution. That stays within this time if the gap is the shorter of the two, and otherwise
-// within `overdue_gaps`.
-fn Run.hold_time(self, resolution: Interval) -> Duration { max(@window, 2 * resolution) }
-
-fn speed_limit(gap: Distance, silence: Interval) -> F64 {
-  claim result > 0.0
-
-  prove 1e-7 <= silence.float_seconds() <= 1e13
-  prove overdue_gaps * gap >= min_distance
-  overdue_gaps * gap / silence.float_seconds()
+  @fade.speed_left(@estimate, silence, @mark.is_shaft_behind, resolution)
 }
 
 // Whether no new mark has been reached after this time.
 pub spec fn Speedometer.is_quiet_since(self, time: Duration) -> Bool {
-  if @run is some(run) { run.reached_at <= time } else { true }
+  if @run is some(run) { run.mark.reached_at <= time } else { true }
 }
 
 // Whether it waits and remembers for no longer than the tuning allows.
 pub spec fn Speedometer.is_within(self, tuning: Tuning) -> Bool {
   run = @run else return true
-  run.stop_timeout <= tuning.stop_timeout
-    and run.window <= tuning.window
+  run.fade.shortest_timeout <= tuning.stop_timeout
+    and run.fade.shortest_window <= tuning.window
     and run.memory <= tuning.smoothing
 }
 
@@ -338,23 +283,21 @@ pub spec fn Speedometer.is_cut_from(self, before: Speedometer, shortest: Tuning)
 
   run = @run else return before.run is none
   last = before.run else return false
-  identical(run, Run {
-    ..last,
-    stop_timeout: min(last.stop_timeout, shortest.stop_timeout),
-    window: min(last.window, shortest.window),
-    memory: min(last.memory, shortest.smoothing),
-  })
+  run.fade.is_cut_from(last.fade, shortest)
+    and identical(run, Run { ..last, fade: run.fade, memory: min(last.memory, shortest.smoothing) })
 }
 
 // Whether the latest count went this way, and came no later than this time.
 pub spec fn Speedometer.has_followed(self, direction: Direction?, time: Duration) -> Bool {
   run = @run else return direction is none
-  direction is some(way) and run.is_behind_mark == (way != run.heading) and run.is_sound(time)
+  direction is some(way)
+    and run.mark.is_shaft_behind == (way != run.mark.heading)
+    and run.is_sound(time)
 }
 
 // Whether its times are in order up to this one, and it only counts once it has a speed.
 spec fn Run.is_sound(self, time: Duration) -> Bool {
-  @pending_since <= @reached_at <= @crossings.last_at() <= time
+  @pending_since <= @mark.reached_at <= @mark.last_crossed_at() <= time
     and (@method is :timing or @estimate > 0.0)
 }
 
@@ -372,14 +315,14 @@ pub spec fn Speedometer.has_taken(
   run = @run else return false
   is_timed = (counts.abs() > 1 and quiet_until < time)
     or (before.run is some(last)
-      and last.crossings.last_at() < time
-      and quiet_until - last.crossings.last_at() < tuning.stop_timeout)
-  run.crossings.last_at() == time
+      and last.mark.last_crossed_at() < time
+      and quiet_until - last.mark.last_crossed_at() < tuning.stop_timeout)
+  run.mark.last_crossed_at() == time
     and if is_new_mark {
-      run.reached_at == time
-        and not run.is_behind_mark
+      run.mark.reached_at == time
+        and not run.mark.is_shaft_behind
         and (run.estimate > 0.0 or not is_timed)
-        and run.stop_timeout == tuning.stop_timeout
+        and run.fade.shortest_timeout == tuning.stop_timeout
     } else {
       true
     }
@@ -398,9 +341,11 @@ pub proof fn never_rises(
 
   if meter.run is some(run) {
     silence_slows(
-      run,
-      quiet_until - run.reached_at,
-      later_quiet_until - run.reached_at,
+      run.fade,
+      run.estimate,
+      quiet_until - run.mark.reached_at,
+      later_quiet_until - run.mark.reached_at,
+      run.mark.is_shaft_behind,
       meter.resolution,
     )
   }
@@ -408,20 +353,3 @@ pub proof fn never_rises(
 
 // Whether a speed has stayed the same or moved toward zero, without changing its sign.
 pub spec fn has_faded(from: F64, to: F64) -> Bool { 0.0 <= to <= from or from <= to <= 0.0 }
-
-proof fn silence_slows(run: Run, short: Duration, long: Duration, resolution: Interval) {
-  require short <= long
-
-  claim 0.0 <= run.speed_after(long, resolution) <= run.speed_after(short, resolution)
-
-  if short > 0s { limit_falls(run.next_gap, short, long) }
-}
-
-proof fn limit_falls(gap: Distance, short: Duration, long: Duration) {
-  require 0s < short <= long
-
-  claim 0.0 <= speed_limit(gap, long) <= speed_limit(gap, short)
-
-  prove 1e-7 <= short.float_seconds() <= long.float_seconds() <= 1e13
-  prove overdue_gaps * gap >= 0.0
-}
