@@ -8,17 +8,17 @@ pub module
 // This covers the modules in core/ too.
 must not panic
 
+import ./core/method
 import ./core/pulse
 import ./core/quadrature
 import ./core/settings as options { Tuning }
-import ./core/speed
 import ./core/tracker { Tracker }
 import ./core/wrapping
 
 pub type Direction = pulse.Direction
 pub type Interval = options.Interval
 pub type Lines = quadrature.Lines
-pub type Method = speed.Method
+pub type Method = method.Method
 pub type Modulus = wrapping.Modulus
 pub type Problem = tracker.Problem
 pub type Reading = tracker.Reading

@@ -2,43 +2,20 @@
 //
 // The estimate only changes when a pulse arrives. Silence can only put a limit on it.
 
+import ./bunches { Bunches, Gap }
 import ./fade { Fade, silence_slows }
 import ./mark { FurthestMark }
-import ./pulse { Direction, Distance, Magnitude, Pulse, Stride, Travel, min_distance }
+import ./method { Method, is_too_soon, next_method }
+import ./pulse { Direction, Pulse, Stride, Travel }
 import ./settings { Interval, Tuning }
-
-// Timing measures the speed at every pulse that can be timed on its own. Counting adds pulses up
-// for a window, which it starts and ends on a pulse, so that no fraction of a count is left over.
-pub type Method = timing | counting
-
-// The counts in a window at which the method changes. They're far apart so that a speed near one
-// of them doesn't make it change back and forth.
-const start_counting_at = 8.0
-const stop_counting_below = 4.0
-
-// A count is bunched if it's over this many times as quick as the gap that came before the bunch.
-const bunch_ratio = 4.0
-
-// The move from one new mark to the next.
-data Gap { ended_at: Duration, took: Duration = 0s, distance: Distance = 1.0 }
-
-fn Gap.micros_per_count(self) -> F64 { F64(@took.micros()) / @distance }
+import ./smoothing { Smoother }
 
 // A stretch of movement in one direction, with no stop.
 type Run {
   mark: FurthestMark,
   fade: Fade,
-  // The latest gap that wasn't part of a bunch, and so may lead one.
-  lead: Gap,
-  // The travel that hasn't been measured yet, and when it began.
-  pending_since: Duration,
-  pending_distance: Magnitude = 0.0,
-  // The travel over its time, smoothed, in counts a second.
-  average: Magnitude = 0.0,
-  // The speed to report. It's the average, unless a silence has lowered it.
-  estimate: Magnitude = 0.0,
-  // The length of time that those two stand for, which is their weight against a new measurement.
-  memory: Duration where it >= 0s = 0s,
+  bunches: Bunches,
+  smoother: Smoother,
   method: Method = :timing,
 }
 
@@ -81,7 +58,7 @@ pub fn Speedometer.update(edit self, pulse: Pulse, travel: Travel, tuning: Tunin
 pub fn Speedometer.retune(edit self, tuning: Tuning) {
   if edit @run is some(run) {
     run.fade.retune(tuning)
-    run.memory = min(run.memory, tuning.smoothing)
+    run.smoother.retune(tuning)
   }
 }
 
@@ -115,8 +92,8 @@ fn Run.new(heading: Direction, time: Duration, tuning: Tuning) -> Run {
   Run {
     mark: FurthestMark.new(heading, time),
     fade: Fade.new(tuning, next_gap: 1.0),
-    lead: Gap { ended_at: time },
-    pending_since: time,
+    bunches: Bunches.new(time),
+    smoother: Smoother.new(time),
   }
 }
 
@@ -139,129 +116,75 @@ fn Run.follow(edit self, pulse: Pulse, travel: Travel, tuning: Tuning, resolutio
   @advance(pulse, stride, tuning, resolution)
 }
 
+// Goes on to the new mark that a pulse reaches.
 fn Run.advance(edit self, pulse: Pulse, stride: Stride, tuning: Tuning, resolution: Interval) {
   proved require pulse.quiet_until <= pulse.time, @is_sound(pulse.quiet_until)
 
   claim @is_sound(pulse.time) and @mark.reached_at == pulse.time and not @mark.is_shaft_behind
   claim @mark.heading == old @mark.heading
   claim @fade.shortest_timeout == tuning.stop_timeout and @fade.shortest_window == tuning.window
-  claim if old @memory <= tuning.smoothing { @memory <= tuning.smoothing }
-  claim if pulse.time > (old @mark).last_crossed_at() { @estimate > 0.0 }
+  claim if old @smoother.memory <= tuning.smoothing { @smoother.memory <= tuning.smoothing }
+  claim if pulse.time > (old @mark).last_crossed_at() { @smoother.estimate > 0.0 }
   claim if identical(old self, Run.new(@mark.heading, old @mark.reached_at, tuning))
       and pulse.time > old @mark.reached_at {
-    identical(@estimate, stride.distance / (pulse.time - old @mark.reached_at).float_seconds())
+    identical(
+      @smoother.estimate,
+      stride.distance / (pulse.time - old @mark.reached_at).float_seconds(),
+    )
   }
 
   // The silence is judged as the readings judged it, and only then is a longer wait taken up.
-  @catch_up(pulse.quiet_until - @mark.reached_at, tuning, resolution)
+  @end_silence(pulse.quiet_until - @mark.reached_at, tuning, resolution)
+  gap = Gap { ended_at: pulse.time, took: pulse.time - @mark.reached_at, distance: stride.distance }
+  @mark = FurthestMark.new(@mark.heading, pulse.time)
   @fade = Fade.new(tuning, stride.next_gap)
 
-  gap = Gap { ended_at: pulse.time, took: pulse.time - @mark.reached_at, distance: stride.distance }
-  is_bunched = @is_bunched(gap, resolution)
-  if not is_bunched { @lead = gap }
-
-  @mark = FurthestMark.new(@mark.heading, pulse.time)
-  prove @pending_distance + stride.distance >= min_distance
-  @pending_distance += stride.distance
-
-  elapsed = pulse.time - @pending_since
-  if elapsed == 0s { return }
-
-  // A measurement waits for a pulse that's fit to end it, as long as there's a speed to show.
-  if @estimate > 0.0 and (is_bunched or is_too_soon(elapsed, @method, tuning, resolution)) {
-    @give_back(elapsed)
-  } else {
-    @measure(elapsed, tuning)
-
-    // A counter can't be counted over less than the time between its snapshots.
-    window = max(tuning.window, pulse.blind_time())
-    @method = next_method(@method, counts_in_window: @estimate * window.float_seconds())
-  }
-}
-
-// Whether a gap is one of the quick ones after a wide one, as at a knob's detent. Measuring only
-// where a wide gap ends takes in whole detents. The shaft may really have sped up, so a bunch lasts
-// no longer than its wide gap did, which has to be within the time that a speed is held for anyway.
-fn Run.is_bunched(self, gap: Gap, resolution: Interval) -> Bool {
-  gap.ended_at - @lead.ended_at < @lead.took <= @fade.hold_time(resolution)
-    and bunch_ratio * gap.micros_per_count() < @lead.micros_per_count()
+  is_bunched = @bunches.update(gap, @fade.hold_time(resolution))
+  @smoother.add(stride.distance)
+  @measure_if_due(pulse, is_bunched, tuning, resolution)
 }
 
 // Goes on from the speed that a silence has left, so that a lone pulse after a sudden halt doesn't
 // bring the old speed back. For the same reason, a window that the halt cut short is measured
 // first.
-fn Run.catch_up(edit self, silence: Duration, tuning: Tuning, resolution: Interval) {
-  cut_short = @mark.reached_at - @pending_since
-  if silence > @fade.hold_time(resolution) and cut_short > 0s { @measure(cut_short, tuning) }
-  @estimate = @speed_after(silence, resolution)
-}
-
-// Blends the pending travel into the estimate. Weighing by time, and not by pulse, keeps short
-// intervals from pulling the average up.
-fn Run.measure(edit self, elapsed: Interval, tuning: Tuning) {
-  @average = blend(@average, @memory, @pending_distance, elapsed)
-  @estimate = blend(@estimate, @memory, @pending_distance, elapsed)
-  @give_back(elapsed)
-
-  @memory = min(@memory + elapsed, tuning.smoothing)
-  @pending_since = @mark.reached_at
-  @pending_distance = 0.0
-}
-
-// A silence may only have been a wide gap. So what it took off the estimate is given back, as far
-// as the pending travel bears that out.
-fn Run.give_back(edit self, elapsed: Interval) {
-  claim @estimate >= old @estimate
-
-  if @estimate >= @average { return }
-
-  latest = @pending_distance / elapsed.float_seconds()
-  @estimate = max(@estimate, min(latest, @average))
-}
-
-// The average speed over `memory` at the estimate, and then `elapsed` in which to go the distance.
-fn blend(estimate: Magnitude, memory: Duration, distance: Magnitude, elapsed: Interval) -> F64 {
-  require memory >= 0s
-
-  claim result >= 0.0
-  claim if distance >= min_distance { result > 0.0 }
-  claim if memory == 0s and distance > 0.0 { identical(result, distance / elapsed.float_seconds()) }
-
-  // The type allows an infinite estimate, and that times zero would be NaN.
-  remembered = if memory > 0s { estimate * memory.float_seconds() } else { 0.0 }
-  prove if memory > 0s { 1e-7 <= memory.float_seconds() <= 1e13 }
-  prove remembered >= 0.0
-  prove if distance >= min_distance { remembered + distance >= min_distance }
-  prove if memory == 0s and distance > 0.0 { identical(remembered + distance, distance) }
-  prove 1e-7 <= (memory + elapsed).float_seconds() <= 1e13
-  (remembered + distance) / (memory + elapsed).float_seconds()
-}
-
-// Where a pulse is stamped within one `resolution` means nothing, so only whole ones count. Bursts
-// that come once in each are then measured between pulses at the same place in theirs.
-fn is_too_soon(elapsed: Interval, method: Method, tuning: Tuning, resolution: Interval) -> Bool {
-  shortest = match method {
-    :timing => resolution
-    :counting => tuning.window
+fn Run.end_silence(edit self, silence: Duration, tuning: Tuning, resolution: Interval) {
+  if silence > @fade.hold_time(resolution) and @mark.reached_at > @smoother.pending_since {
+    @smoother.measure(until: @mark.reached_at, tuning.smoothing)
   }
 
-  // The first test spares most fast pulses a division.
-  elapsed < shortest or elapsed - elapsed % resolution < shortest
+  @smoother.lower_to(@speed_after(silence, resolution))
 }
 
-fn next_method(method: Method, counts_in_window: F64) -> Method {
-  threshold = match method {
-    :timing => start_counting_at
-    :counting => stop_counting_below
-  }
+// A measurement waits for a pulse that's fit to end it, as long as there's a speed to show.
+fn Run.measure_if_due(
+  edit self,
+  pulse: Pulse,
+  is_bunched: Bool,
+  tuning: Tuning,
+  resolution: Interval,
+) {
+  proved require @smoother.pending_since <= pulse.time
 
-  if counts_in_window >= threshold { :counting } else { :timing }
+  elapsed = pulse.time - @smoother.pending_since
+  if elapsed == 0s { return }
+
+  if @smoother.estimate > 0.0
+      and (is_bunched or is_too_soon(@method, elapsed, tuning.window, resolution)) {
+    @smoother.give_back(elapsed)
+  } else {
+    @smoother.measure(until: pulse.time, tuning.smoothing)
+
+    // A counter can't be counted over less than the time between its snapshots.
+    counted_for = max(tuning.window, pulse.blind_time())
+    @method =
+      next_method(@method, counts_in_window: @smoother.estimate * counted_for.float_seconds())
+  }
 }
 
 fn Run.has_stopped(self, now: Duration) -> Bool { @fade.has_ended(now - @mark.reached_at) }
 
 fn Run.speed_after(self, silence: Duration, resolution: Interval) -> F64 {
-  @fade.speed_left(@estimate, silence, @mark.is_shaft_behind, resolution)
+  @fade.speed_left(@smoother.estimate, silence, @mark.is_shaft_behind, resolution)
 }
 
 // Whether no new mark has been reached after this time.
@@ -274,7 +197,7 @@ pub spec fn Speedometer.is_within(self, tuning: Tuning) -> Bool {
   run = @run else return true
   run.fade.shortest_timeout <= tuning.stop_timeout
     and run.fade.shortest_window <= tuning.window
-    and run.memory <= tuning.smoothing
+    and run.smoother.memory <= tuning.smoothing
 }
 
 // Whether this is `before`, after retunings whose shortest values were these.
@@ -284,7 +207,8 @@ pub spec fn Speedometer.is_cut_from(self, before: Speedometer, shortest: Tuning)
   run = @run else return before.run is none
   last = before.run else return false
   run.fade.is_cut_from(last.fade, shortest)
-    and identical(run, Run { ..last, fade: run.fade, memory: min(last.memory, shortest.smoothing) })
+    and run.smoother.is_cut_from(last.smoother, shortest)
+    and identical(run, Run { ..last, fade: run.fade, smoother: run.smoother })
 }
 
 // Whether the latest count went this way, and came no later than this time.
@@ -297,8 +221,8 @@ pub spec fn Speedometer.has_followed(self, direction: Direction?, time: Duration
 
 // Whether its times are in order up to this one, and it only counts once it has a speed.
 spec fn Run.is_sound(self, time: Duration) -> Bool {
-  @pending_since <= @mark.reached_at <= @mark.last_crossed_at() <= time
-    and (@method is :timing or @estimate > 0.0)
+  @smoother.pending_since <= @mark.reached_at <= @mark.last_crossed_at() <= time
+    and (@method is :timing or @smoother.estimate > 0.0)
 }
 
 // Whether this is `before`, after a pulse. One that reaches a new mark sets the heading, and gives
@@ -321,7 +245,7 @@ pub spec fn Speedometer.has_taken(
     and if is_new_mark {
       run.mark.reached_at == time
         and not run.mark.is_shaft_behind
-        and (run.estimate > 0.0 or not is_timed)
+        and (run.smoother.estimate > 0.0 or not is_timed)
         and run.fade.shortest_timeout == tuning.stop_timeout
     } else {
       true
@@ -342,7 +266,7 @@ pub proof fn never_rises(
   if meter.run is some(run) {
     silence_slows(
       run.fade,
-      run.estimate,
+      run.smoother.estimate,
       quiet_until - run.mark.reached_at,
       later_quiet_until - run.mark.reached_at,
       run.mark.is_shaft_behind,

@@ -3,10 +3,11 @@
 import ./home { Home }
 import ./index { Index }
 import ./loaded { LoadedSpacing }
+import ./method { Method }
 import ./pulse { Direction, Pulse }
 import ./settings { Settings, Tuning }
 import ./spacing { Spacing }
-import ./speed { Method, Speedometer }
+import ./speed { Speedometer }
 import ./watchdog { Watchdog }
 
 // Why an input was refused. A refused input changes nothing.
