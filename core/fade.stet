@@ -11,18 +11,31 @@ import ./settings { Interval, Tuning }
 // any jitter or unevenness would make a steady speed dip before each late pulse.
 const overdue_gaps = 2.0
 
-// Each new mark starts a new fade.
 pub type Fade {
   // The shortest values that have been in use during this silence. Going by the present ones would
   // let a retuning bring back a speed that has already been read as lower.
   pub readonly shortest_timeout: Interval,
   pub readonly shortest_window: Interval,
-  // The distance from that mark to the next.
-  next_gap: Distance,
+  // Timestamps can make a gap seem longer by the resolution. That stays within this time if the gap
+  // is the shorter of the two, and otherwise within `overdue_gaps`.
+  min_hold_time: Duration,
+  // The distance from the latest mark to the next.
+  next_gap: Distance = 1.0,
 }
 
-pub fn Fade.new(tuning: Tuning, next_gap: Distance) -> Fade {
-  Fade { shortest_timeout: tuning.stop_timeout, shortest_window: tuning.window, next_gap }
+pub fn Fade.new(tuning: Tuning, resolution: Interval) -> Fade {
+  Fade {
+    shortest_timeout: tuning.stop_timeout,
+    shortest_window: tuning.window,
+    min_hold_time: 2 * resolution,
+  }
+}
+
+// Begins the silence after a new mark, which takes up the present tuning.
+pub fn Fade.restart(edit self, tuning: Tuning, next_gap: Distance) {
+  @shortest_timeout = tuning.stop_timeout
+  @shortest_window = tuning.window
+  @next_gap = next_gap
 }
 
 pub fn Fade.retune(edit self, tuning: Tuning) {
@@ -32,26 +45,16 @@ pub fn Fade.retune(edit self, tuning: Tuning) {
 
 pub fn Fade.has_ended(self, silence: Duration) -> Bool { silence >= @shortest_timeout }
 
-// The longest silence that's no sign of slowing down. Timestamps can make a gap seem longer by the
-// resolution. That stays within this time if the gap is the shorter of the two, and otherwise
-// within `overdue_gaps`.
-pub fn Fade.hold_time(self, resolution: Interval) -> Duration {
-  max(@shortest_window, 2 * resolution)
-}
+// The longest silence that's no sign of slowing down.
+pub fn Fade.hold_time(self) -> Duration { max(@shortest_window, @min_hold_time) }
 
 // A step back over the mark is ridden out for a window, in case it's bounce.
-pub fn Fade.speed_left(
-  self,
-  speed: Magnitude,
-  silence: Duration,
-  has_stepped_back: Bool,
-  resolution: Interval,
-) -> F64 {
+pub fn Fade.speed_left(self, speed: Magnitude, silence: Duration, has_stepped_back: Bool) -> F64 {
   claim 0.0 <= result <= speed
   claim if speed > 0.0 and not has_stepped_back { result > 0.0 }
 
   if has_stepped_back and silence > @shortest_window { return 0.0 }
-  if silence <= @hold_time(resolution) { return speed }
+  if silence <= @hold_time() { return speed }
   min(speed, speed_limit(@next_gap, silence))
 }
 
@@ -78,13 +81,12 @@ pub proof fn silence_slows(
   short: Duration,
   long: Duration,
   has_stepped_back: Bool,
-  resolution: Interval,
 ) {
   require short <= long
 
   claim 0.0
-    <= fade.speed_left(speed, long, has_stepped_back, resolution)
-    <= fade.speed_left(speed, short, has_stepped_back, resolution)
+    <= fade.speed_left(speed, long, has_stepped_back)
+    <= fade.speed_left(speed, short, has_stepped_back)
 
   if short > 0s { limit_falls(fade.next_gap, short, long) }
 }

@@ -20,6 +20,8 @@ pub fn Smoother.new(time: Duration) -> Smoother { Smoother { pending_since: time
 pub fn Smoother.retune(edit self, tuning: Tuning) { @memory = min(@memory, tuning.smoothing) }
 
 pub fn Smoother.add(edit self, distance: Distance) {
+  claim @pending_distance >= min_distance
+
   prove @pending_distance + distance >= min_distance
   @pending_distance += distance
 }

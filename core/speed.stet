@@ -19,11 +19,22 @@ type Run {
   method: Method = :timing,
 }
 
+// How a pulse follows from the run before it.
+type Course =
+  // No mark was crossed for a whole timeout, so nothing of the run is left.
+  | from_rest
+  // It only crossed the furthest mark again.
+  | rocking
+  // The run's speed has ended, but the move to a new mark can be timed from this moment.
+  | afresh(Duration, Stride)
+  | onward(Stride)
+
 pub type Speedometer { resolution: Interval, run: Run? = none }
 
 pub fn Speedometer.new(resolution: Interval) -> Speedometer { Speedometer { resolution } }
 
-pub fn Speedometer.update(edit self, pulse: Pulse, travel: Travel, tuning: Tuning) {
+// This and `Run.follow` are inline because passing all their arguments would slow every sample.
+pub inline fn Speedometer.update(edit self, pulse: Pulse, travel: Travel, tuning: Tuning) {
   proved require pulse.quiet_until <= pulse.time,
     if @run is some(run) { run.is_sound(pulse.quiet_until) }
   proved require travel is :new_mark(_) or pulse.is_single()
@@ -39,18 +50,10 @@ pub fn Speedometer.update(edit self, pulse: Pulse, travel: Travel, tuning: Tunin
     tuning,
   )
 
-  // A lone count has only the one before it to be timed from, so it takes a stop that was really
-  // seen to give that up. It may have come at any time since the last sample.
-  silent_until = if pulse.is_single() { pulse.quiet_until } else { pulse.time }
-  if edit @run is some(run) and silent_until - run.mark.last_crossed_at() < tuning.stop_timeout {
+  if edit @run is some(run) {
     run.follow(pulse, travel, tuning, @resolution)
-  } else if travel is :new_mark(stride) and not pulse.is_single() {
-    var started = Run.new(pulse.direction(), pulse.quiet_until, tuning)
-    started.advance(pulse, stride, tuning, @resolution)
-    @run = started
   } else {
-    // One count after a stop gives nothing to measure.
-    @run = Run.new(pulse.direction(), pulse.time, tuning)
+    @run = Run.from_rest(pulse, travel, tuning, @resolution)
   }
 }
 
@@ -64,8 +67,8 @@ pub fn Speedometer.retune(edit self, tuning: Tuning) {
 
 // Returns the speed in counts a second, given that no pulse arrived up to `quiet_until`.
 pub fn Speedometer.speed(self, now: Duration, quiet_until: Duration) -> F64 {
-  claim if @run is some(current) and not current.has_stopped(now) {
-    size = current.speed_after(quiet_until - current.mark.reached_at, @resolution)
+  claim if @run is some(current) and not current.has_timed_out(now) {
+    size = current.speed_after(quiet_until - current.mark.reached_at)
     (result > 0.0) == (size > 0.0 and current.mark.heading is :forward)
       and (result < 0.0) == (size > 0.0 and current.mark.heading is :backward)
       and result.abs() == size
@@ -74,9 +77,9 @@ pub fn Speedometer.speed(self, now: Duration, quiet_until: Duration) -> F64 {
   }
 
   run = @run else return 0.0
-  if run.has_stopped(now) { return 0.0 }
+  if run.has_timed_out(now) { return 0.0 }
 
-  magnitude = run.speed_after(quiet_until - run.mark.reached_at, @resolution)
+  magnitude = run.speed_after(quiet_until - run.mark.reached_at)
   match run.mark.heading {
     :forward => magnitude
     :backward => 0.0 - magnitude  // Negating would turn 0 into -0.
@@ -85,35 +88,85 @@ pub fn Speedometer.speed(self, now: Duration, quiet_until: Duration) -> F64 {
 
 pub fn Speedometer.method(self, now: Duration) -> Method? {
   run = try @run
-  if run.has_stopped(now) { none } else { run.method }
+  if run.has_timed_out(now) { none } else { run.method }
 }
 
-fn Run.new(heading: Direction, time: Duration, tuning: Tuning) -> Run {
+fn Run.new(heading: Direction, time: Duration, tuning: Tuning, resolution: Interval) -> Run {
   Run {
     mark: FurthestMark.new(heading, time),
-    fade: Fade.new(tuning, next_gap: 1.0),
+    fade: Fade.new(tuning, resolution),
     bunches: Bunches.new(time),
     smoother: Smoother.new(time),
   }
 }
 
-fn Run.follow(edit self, pulse: Pulse, travel: Travel, tuning: Tuning, resolution: Interval) {
+// Starts a run that's timed from `since`, and takes a pulse that reached a new mark.
+fn Run.timed_from(
+  since: Duration,
+  pulse: Pulse,
+  stride: Stride,
+  tuning: Tuning,
+  resolution: Interval,
+) -> Run {
+  proved require since <= pulse.quiet_until <= pulse.time
+
+  var run = Run.new(pulse.direction(), since, tuning, resolution)
+  run.advance(pulse, stride, tuning, resolution)
+  run
+}
+
+// Starts a run after a stop. A snapshot of several counts can be timed from the snapshot before,
+// but one count gives nothing to measure.
+fn Run.from_rest(pulse: Pulse, travel: Travel, tuning: Tuning, resolution: Interval) -> Run {
+  proved require pulse.quiet_until <= pulse.time
+
+  if travel is :new_mark(stride) and not pulse.is_single() {
+    Run.timed_from(pulse.quiet_until, pulse, stride, tuning, resolution)
+  } else {
+    Run.new(pulse.direction(), pulse.time, tuning, resolution)
+  }
+}
+
+inline fn Run.follow(
+  edit self,
+  pulse: Pulse,
+  travel: Travel,
+  tuning: Tuning,
+  resolution: Interval,
+) {
   proved require pulse.quiet_until <= pulse.time, @is_sound(pulse.quiet_until)
 
-  // Bounce and vibration cross one mark over and over. Timing that would give a huge speed.
-  :new_mark(stride) = travel else {
-    @mark.rock(pulse, tuning.window)
-    return
+  match @course_of(pulse, travel, tuning) {
+    :from_rest => self = Run.from_rest(pulse, travel, tuning, resolution)
+    :rocking => @mark.rock(pulse, tuning.window)
+    :afresh(since, stride) => self = Run.timed_from(since, pulse, stride, tuning, resolution)
+    :onward(stride) => @advance(pulse, stride, tuning, resolution)
   }
+}
+
+// Decides whether the shaft stopped before a pulse, and what the pulse is then timed from.
+//
+// The present timeout says how far back a pulse can be timed from, so that a longer one already
+// serves the next count. The shortest that's been in use says whether the old speed is left, since
+// the readings have gone by that one.
+fn Run.course_of(self, pulse: Pulse, travel: Travel, tuning: Tuning) -> Course {
+  // A lone count has only the one before it to be timed from, so it takes a stop that was really
+  // seen to give that up. It may have come at any time since the last sample.
+  silent_until = if pulse.is_single() { pulse.quiet_until } else { pulse.time }
+  if silent_until - @mark.last_crossed_at() >= tuning.stop_timeout { return :from_rest }
+
+  // Bounce and vibration cross one mark over and over. Timing that would give a huge speed.
+  :new_mark(stride) = travel else return :rocking
 
   if pulse.direction() != @mark.heading or pulse.time - @mark.reached_at >= tuning.stop_timeout {
-    self = Run.new(pulse.direction(), @mark.left_at(pulse, tuning.window), tuning)
-  } else if @has_stopped(pulse.time) {
-    // A shorter timeout has ended the old speed, but the present one lets this count be timed.
-    self = Run.new(@mark.heading, @mark.reached_at, tuning)
+    // The shaft has turned round, or got no further for a whole timeout.
+    :afresh(@mark.left_at(pulse, tuning.window), stride)
+  } else if @has_timed_out(pulse.time) {
+    // A shorter timeout has ended the old speed, but the present one covers the whole gap.
+    :afresh(@mark.reached_at, stride)
+  } else {
+    :onward(stride)
   }
-
-  @advance(pulse, stride, tuning, resolution)
 }
 
 // Goes on to the new mark that a pulse reaches.
@@ -125,7 +178,7 @@ fn Run.advance(edit self, pulse: Pulse, stride: Stride, tuning: Tuning, resoluti
   claim @fade.shortest_timeout == tuning.stop_timeout and @fade.shortest_window == tuning.window
   claim if old @smoother.memory <= tuning.smoothing { @smoother.memory <= tuning.smoothing }
   claim if pulse.time > (old @mark).last_crossed_at() { @smoother.estimate > 0.0 }
-  claim if identical(old self, Run.new(@mark.heading, old @mark.reached_at, tuning))
+  claim if identical(old self, Run.new(@mark.heading, old @mark.reached_at, tuning, resolution))
       and pulse.time > old @mark.reached_at {
     identical(
       @smoother.estimate,
@@ -134,12 +187,12 @@ fn Run.advance(edit self, pulse: Pulse, stride: Stride, tuning: Tuning, resoluti
   }
 
   // The silence is judged as the readings judged it, and only then is a longer wait taken up.
-  @end_silence(pulse.quiet_until - @mark.reached_at, tuning, resolution)
+  @end_silence(pulse.quiet_until - @mark.reached_at, tuning)
   gap = Gap { ended_at: pulse.time, took: pulse.time - @mark.reached_at, distance: stride.distance }
   @mark = FurthestMark.new(@mark.heading, pulse.time)
-  @fade = Fade.new(tuning, stride.next_gap)
+  @fade.restart(tuning, stride.next_gap)
 
-  is_bunched = @bunches.update(gap, @fade.hold_time(resolution))
+  is_bunched = @bunches.update(gap, @fade.hold_time())
   @smoother.add(stride.distance)
   @measure_if_due(pulse, is_bunched, tuning, resolution)
 }
@@ -147,12 +200,12 @@ fn Run.advance(edit self, pulse: Pulse, stride: Stride, tuning: Tuning, resoluti
 // Goes on from the speed that a silence has left, so that a lone pulse after a sudden halt doesn't
 // bring the old speed back. For the same reason, a window that the halt cut short is measured
 // first.
-fn Run.end_silence(edit self, silence: Duration, tuning: Tuning, resolution: Interval) {
-  if silence > @fade.hold_time(resolution) and @mark.reached_at > @smoother.pending_since {
+fn Run.end_silence(edit self, silence: Duration, tuning: Tuning) {
+  if silence > @fade.hold_time() and @mark.reached_at > @smoother.pending_since {
     @smoother.measure(until: @mark.reached_at, tuning.smoothing)
   }
 
-  @smoother.lower_to(@speed_after(silence, resolution))
+  @smoother.lower_to(@speed_after(silence))
 }
 
 // A measurement waits for a pulse that's fit to end it, as long as there's a speed to show.
@@ -181,10 +234,11 @@ fn Run.measure_if_due(
   }
 }
 
-fn Run.has_stopped(self, now: Duration) -> Bool { @fade.has_ended(now - @mark.reached_at) }
+// Whether a reading at this time shows a stop.
+fn Run.has_timed_out(self, now: Duration) -> Bool { @fade.has_ended(now - @mark.reached_at) }
 
-fn Run.speed_after(self, silence: Duration, resolution: Interval) -> F64 {
-  @fade.speed_left(@smoother.estimate, silence, @mark.is_shaft_behind, resolution)
+fn Run.speed_after(self, silence: Duration) -> F64 {
+  @fade.speed_left(@smoother.estimate, silence, @mark.is_shaft_behind)
 }
 
 // Whether no new mark has been reached after this time.
@@ -270,7 +324,6 @@ pub proof fn never_rises(
       quiet_until - run.mark.reached_at,
       later_quiet_until - run.mark.reached_at,
       run.mark.is_shaft_behind,
-      meter.resolution,
     )
   }
 }
