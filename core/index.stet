@@ -3,14 +3,14 @@
 import ./settings { Settings }
 
 // A position, less its whole turns.
-pub type Place = Int where it >= 0
+pub type PlaceInTurn = Int where it >= 0
 
 // A counted position plus the lost counts, which may not fit in an Int.
 pub type TruePosition = i128 where -(1 << 64) <= it <= 1 << 64
 
 pub type Index {
   // The place in the turn at which the next pulse should come, or none before the first.
-  pub readonly expected: Place? = none,
+  pub readonly expected: PlaceInTurn? = none,
   pub readonly lost_counts: Int = 0,
   pub readonly mismatches: Int = 0,
 }
@@ -52,7 +52,7 @@ pub fn Index.corrected(self, position: Int) -> TruePosition { i128(position) + @
 
 // The smallest number of counts that takes one place in the turn to another. Half a turn is given
 // as positive, since it's a loss either way and has to be reported.
-fn shortfall(place: Place, expected: Place, counts_per_turn: Int) -> Int {
+fn shortfall(place: PlaceInTurn, expected: PlaceInTurn, counts_per_turn: Int) -> Int {
   require counts_per_turn > 0
 
   forward = if expected >= place { expected - place } else { expected - place + counts_per_turn }

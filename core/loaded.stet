@@ -5,15 +5,14 @@
 
 import ./pulse { Direction, Distance, Magnitude, Stride, Travel, min_distance }
 import ./settings { Settings }
-import ./spacing { Shift, distance_of }
+import ./shifts { Shift, distance_of }
 
 // How far the widths' sum may be from a turn, as a share of one.
 const max_sum_error = 0.001
 
 pub type LoadedSpacing {
   pub readonly widths: List<Magnitude>,
-  // How many counts forward of its even place each mark is, so that a move over many gaps needn't
-  // add them up.
+  // Each mark's shift, so that a move over many gaps needn't add them up.
   shifts: List<Shift>,
 }
   claim @shifts.size == @widths.size

@@ -2,11 +2,11 @@
 
 import ./home { Home }
 import ./index { Index }
+import ./learned { LearnedSpacing }
 import ./loaded { LoadedSpacing }
 import ./method { Method }
 import ./pulse { Direction, Pulse }
 import ./settings { Settings, Tuning }
-import ./spacing { Spacing }
 import ./speed { Speedometer }
 import ./watchdog { Watchdog }
 
@@ -68,7 +68,7 @@ pub type Tracker {
   pub readonly speedometer: Speedometer,
   // What's been learned. It's left alone while a loaded spacing is in use, and is never seen again,
   // since that only ends at an impossible transition.
-  pub readonly spacing: Spacing,
+  pub readonly spacing: LearnedSpacing,
   pub readonly loaded: LoadedSpacing? = none,
   pub readonly index: Index = Index.new(),
   pub readonly home: Home = Home.new(),
@@ -79,8 +79,8 @@ pub type Tracker {
   claim @speedometer.is_within(Tuning.of(@settings))
   claim @index.is_within_turn(@settings)
   // The index is expected a whole number of turns from home.
-  claim if @home.place is some(place) {
-    @index.is_anchored_at(place, @settings)
+  claim if @home.position is some(home_at) {
+    @index.is_anchored_at(home_at, @settings)
   } else {
     @index.expected is none
   }
@@ -91,7 +91,7 @@ pub fn Tracker.new(settings: Settings, time: Duration) -> Tracker {
     settings,
     sampled_at: time,
     speedometer: Speedometer.new(settings.resolution),
-    spacing: Spacing.new(settings),
+    spacing: LearnedSpacing.new(settings),
     watchdog: Watchdog.new(0, settings),
   }
 }
@@ -158,9 +158,9 @@ pub fn Tracker.index_pulse(edit self, offset: Int) -> Int fails Problem {
   @home.update(@index.corrected(position), @settings)
 
   // These steps keep the search short.
-  spec anchor = old @home.place else @index.corrected(position)
+  spec anchor = old @home.position else @index.corrected(position)
   proof index.pulse_keeps_anchor(old @index, @index, position, lost, anchor, @settings)
-  proof index.whole_turns_keep_anchor(@index, anchor, @home.place else anchor, @settings)
+  proof index.whole_turns_keep_anchor(@index, anchor, @home.position else anchor, @settings)
 
   if lost != 0 { @forget_spacing() }
 
@@ -180,7 +180,7 @@ fn Tracker.angle(self) -> Int? { @home.angle(@index.corrected(@position), @setti
 
 // Once counts are lost, what was learned would be applied to the wrong marks, and add to the
 // ripple.
-fn Tracker.forget_spacing(edit self) { @spacing = Spacing.new(@settings) }
+fn Tracker.forget_spacing(edit self) { @spacing = LearnedSpacing.new(@settings) }
 
 // Returns the spacing in use, numbered by position.
 pub fn Tracker.widths(self) -> List<F64>? {
@@ -308,7 +308,7 @@ pub spec fn Tracker.has_counted(self, before: Tracker, counts: Int?) -> Bool {
 // Whether home and the watch on the index are those of `before`, after one sample.
 pub spec fn Tracker.has_kept_home(self, before: Tracker, counts: Int?) -> Bool {
   is_in_reach = @watchdog.lowest <= @position <= @watchdog.highest
-  @home.place == before.home.place
+  @home.position == before.home.position
     and @home.is_rehoming == before.home.is_rehoming
     and @home.is_in_doubt == (before.home.is_in_doubt or counts is none)
     and @watchdog.lowest == before.watchdog.lowest

@@ -60,11 +60,11 @@ spec fn is_logged(tracker: Tracker, log: Logbook, settings: Settings) -> Bool {
     and tracker.home.is_in_doubt == log.has_error
     and tracker.home.is_rehoming == log.is_rehoming
     and if log.home is some(home) {
-      tracker.home.place is some(place)
-        and place.floor_mod(settings.counts_per_turn) == home.floor_mod(settings.counts_per_turn)
-        and (log.has_rehomed or place == home)
+      tracker.home.position is some(home_at)
+        and home_at.floor_mod(settings.counts_per_turn) == home.floor_mod(settings.counts_per_turn)
+        and (log.has_rehomed or home_at == home)
     } else {
-      tracker.home.place is none and tracker.index.lost_counts == 0
+      tracker.home.position is none and tracker.index.lost_counts == 0
     }
 }
 
@@ -181,18 +181,18 @@ pub fn line_up_counter(edit encoder: CounterEncoder, latched: Int, now: Duration
 proof fn whole_turns_keep_angle(tracker: Tracker, log: Logbook, reading: Reading) {
   turn = tracker.settings.counts_per_turn
   shaft = reading.position + reading.lost_counts
-  claim if tracker.home.place is some(place)
+  claim if tracker.home.position is some(home_at)
       and log.home is some(home)
-      and place.floor_mod(turn) == home.floor_mod(turn) {
-    (shaft - place).floor_mod(turn) == (shaft - home).floor_mod(turn)
+      and home_at.floor_mod(turn) == home.floor_mod(turn) {
+    (shaft - home_at).floor_mod(turn) == (shaft - home).floor_mod(turn)
   }
 }
 
 // The angle at which a pulse came is how far it was from where the index is expected.
 proof fn angle_of_pulse(tracker: Tracker, pulse: IndexPulse) {
   turn = tracker.settings.counts_per_turn
-  claim if tracker.home.place is some(place) and tracker.index.expected is some(expected) {
-    angle = (pulse.after.position + tracker.index.lost_counts - place).floor_mod(turn)
+  claim if tracker.home.position is some(home_at) and tracker.index.expected is some(expected) {
+    angle = (pulse.after.position + tracker.index.lost_counts - home_at).floor_mod(turn)
     ahead = (pulse.after.position + pulse.offset).floor_mod(turn) - expected
     (angle + pulse.offset).floor_mod(turn) == if ahead < 0 { ahead + turn } else { ahead }
   }

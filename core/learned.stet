@@ -4,9 +4,10 @@
 // are numbered by position within the turn: gap n, where the position is n, lies between marks n
 // and n + 1.
 
-import ./pulse { Direction, Pulse, Stride, Travel, min_distance }
+import ./gap_times { Seconds, are_alike, has_pause, mean_of, seconds_of, without_trend }
+import ./pulse { Direction, Pulse, Stride, Travel }
 import ./settings { Interval, Settings }
-import ./turns { Seconds, are_alike, has_pause, mean_of, seconds_of, without_trend }
+import ./shifts { Shift, distance_of }
 
 // A gap has to last this many times the doubt in its timestamps. Otherwise a sampling clock that's
 // in step with the shaft would be learned as spacing.
@@ -15,16 +16,13 @@ const min_precision = 20
 // What's learned is an average over about this many of the latest turns.
 const averaged_turns = 8
 
-// This range is far wider than any real shift. It shows that none is infinite or NaN.
-pub type Shift = F64 where -1e57 <= it <= 1e57
-
 // The first crossing of a mark, and how far off its timestamp may be.
 data Crossing { mark: Int, direction: Direction, time: Duration, doubt: Duration }
 
-pub type Spacing {
+pub type LearnedSpacing {
   counts_per_turn: Int where it >= 1,
-  // How many counts forward of its even place each mark is. Only the differences matter, so the
-  // gaps always add up to a turn. It's empty until a turn has been learned.
+  // Each mark's shift. Only the differences matter, so the gaps always add up to a turn. It's empty
+  // until a turn has been learned.
   shifts: List<Shift> = [],
   learned_turns: Int where 0 <= it <= averaged_turns = 0,
   latest: Crossing? = none,
@@ -36,13 +34,13 @@ pub type Spacing {
   claim @shifts.is_empty() or @shifts.size == @counts_per_turn
   claim if @latest is some(crossing) { 0 <= crossing.mark < @counts_per_turn }
 
-pub fn Spacing.new(settings: Settings) -> Spacing {
-  Spacing { counts_per_turn: settings.counts_per_turn }
+pub fn LearnedSpacing.new(settings: Settings) -> LearnedSpacing {
+  LearnedSpacing { counts_per_turn: settings.counts_per_turn }
 }
 
 // Takes a pulse that ended at `position`, a number of `marks` forward of the mark that was last
 // crossed before it, and returns how far that really is.
-pub fn Spacing.update(
+pub fn LearnedSpacing.update(
   edit self,
   pulse: Pulse,
   position: Int,
@@ -74,35 +72,24 @@ pub fn Spacing.update(
 }
 
 // Returns each gap's width in counts, or none if nothing has been learned.
-pub fn Spacing.widths(self) -> List<F64>? {
+pub fn LearnedSpacing.widths(self) -> List<F64>? {
   if @shifts.is_empty() { return none }
   List.filled_by(@shifts.size, gap => @width(gap))
 }
 
-fn Spacing.width(self, gap: Int) -> F64 {
+fn LearnedSpacing.width(self, gap: Int) -> F64 {
   proved require 0 <= gap < @counts_per_turn
 
   distance_of(1, from: @shift(gap), to: @shift(@mark_after(gap)))
 }
 
-// How far apart two marks are, given their shifts and how many marks forward the second one is.
-// Rounding can put two that all but coincide in one place, and passing them would then read as a
-// stop.
-pub fn distance_of(marks: Int, from: Shift, to: Shift) -> F64 {
-  claim result >= min_distance
-  claim if from == 0.0 and to == 0.0 and marks != 0 { identical(result, F64(marks).abs()) }
-
-  prove -1e58 <= to - from <= 1e58
-  max((F64(marks) + (to - from)).abs(), min_distance)
-}
-
-fn Spacing.shift(self, mark: Int) -> Shift {
+fn LearnedSpacing.shift(self, mark: Int) -> Shift {
   proved require 0 <= mark < @counts_per_turn
 
   if @shifts.is_empty() { 0.0 } else { @shifts[mark] }
 }
 
-fn Spacing.record(edit self, gap_time: Interval, end: Crossing) {
+fn LearnedSpacing.record(edit self, gap_time: Interval, end: Crossing) {
   proved require 0 <= end.mark < @counts_per_turn
 
   // Only the end of a turn with no pause can teach anything, and only if the turn before was kept.
@@ -133,7 +120,7 @@ fn Spacing.record(edit self, gap_time: Interval, end: Crossing) {
 }
 
 // Averages in one turn at a steady speed, which began and ended at the same mark.
-fn Spacing.learn(edit self, times: [F64], end: Crossing) {
+fn LearnedSpacing.learn(edit self, times: [F64], end: Crossing) {
   proved require times.size == @counts_per_turn, 0 <= end.mark < @counts_per_turn
   proved require every time in times { 1e-8 <= time <= 1e15 }
 
@@ -162,7 +149,7 @@ fn averaged(before: Shift, latest: F64, count: Int) -> F64 {
   before + (latest - before) / F64(count)
 }
 
-fn Spacing.mark_after(self, gap: Int) -> Int {
+fn LearnedSpacing.mark_after(self, gap: Int) -> Int {
   proved require 0 <= gap < @counts_per_turn
 
   if gap + 1 == @counts_per_turn { 0 } else { gap + 1 }
