@@ -102,7 +102,7 @@ pub fn QuadratureEncoder.reading(self, now: Duration) -> Reading {
 
 // Returns the width of each gap between marks, in counts, or none if no spacing is in use.
 // Item n is for the positions that are n more than a whole number of turns.
-pub fn QuadratureEncoder.spacing(self) -> List<F64>? { @tracker.widths() }
+pub fn QuadratureEncoder.spacing(self) -> List<F64>? { @tracker.spacing() }
 
 // Returns the spacing with item n for angle n, so that it still fits after a power-up. It's none if
 // there's no spacing, the angle is unknown or `index_tolerance` is above 0.
@@ -216,7 +216,7 @@ pub fn CounterEncoder.reading(self, now: Duration) -> Reading {
 
 // Returns the width of each gap between marks, in counts, or none if no spacing is in use.
 // Item n is for the positions that are n more than a whole number of turns.
-pub fn CounterEncoder.spacing(self) -> List<F64>? { @tracker.widths() }
+pub fn CounterEncoder.spacing(self) -> List<F64>? { @tracker.spacing() }
 
 // Returns the spacing with item n for angle n, so that it still fits after a power-up. It's none if
 // there's no spacing, the angle is unknown or `index_tolerance` is above 0.

@@ -68,7 +68,7 @@ pub type Tracker {
   pub readonly speedometer: Speedometer,
   // What's been learned. It's left alone while a loaded spacing is in use, and is never seen again,
   // since that only ends at an impossible transition.
-  pub readonly spacing: LearnedSpacing,
+  pub readonly learned: LearnedSpacing,
   pub readonly loaded: LoadedSpacing? = none,
   pub readonly index: Index = Index.new(),
   pub readonly home: Home = Home.new(),
@@ -86,12 +86,15 @@ pub type Tracker {
   }
   claim if @loaded is some(wheel) { wheel.widths.size == @settings.counts_per_turn }
 
+// A loaded spacing comes with the shaft's angle, which lines it up.
+type SpacingInUse = loaded(read LoadedSpacing, Int) | learned
+
 pub fn Tracker.new(settings: Settings, time: Duration) -> Tracker {
   Tracker {
     settings,
     sampled_at: time,
     speedometer: Speedometer.new(settings.resolution),
-    spacing: LearnedSpacing.new(settings),
+    learned: LearnedSpacing.new(settings),
     watchdog: Watchdog.new(0, settings),
   }
 }
@@ -120,7 +123,7 @@ pub fn Tracker.update(edit self, time: Duration, counts: Int?, quiet_until: Dura
   @watchdog.watch(position)
   match counts {
     none => {
-      @forget_spacing()
+      @forget_learned()
       @home.doubt()
     }
     some(0) => {}
@@ -140,10 +143,9 @@ fn Tracker.measure_move(edit self, counts: Int, quiet_until: Duration) {
   // The first count after turning round only crosses the same mark again.
   has_turned = @direction is some(direction) and direction != pulse.direction()
   marks = if has_turned { counts - counts.sign() } else { counts }
-  travel = if @loaded is some(wheel) and @angle() is some(angle) {
-    wheel.travel(pulse.direction(), angle, marks)
-  } else {
-    @spacing.update(pulse, @position, marks, @settings)
+  travel = match @spacing_in_use() {
+    :loaded(wheel, angle) => wheel.travel(pulse.direction(), angle, marks)
+    :learned => @learned.update(pulse, @position, marks, @settings)
   }
 
   @speedometer.update(pulse, travel, Tuning.of(@settings))
@@ -162,7 +164,7 @@ pub fn Tracker.index_pulse(edit self, offset: Int) -> Int fails Problem {
   proof index.pulse_keeps_anchor(old @index, @index, position, lost, anchor, @settings)
   proof index.whole_turns_keep_anchor(@index, anchor, @home.position else anchor, @settings)
 
-  if lost != 0 { @forget_spacing() }
+  if lost != 0 { @forget_learned() }
 
   // A counter's latest snapshot may be turns older than the pulse, so only later ones are watched.
   @watchdog = Watchdog.new(position, @settings)
@@ -180,21 +182,25 @@ fn Tracker.angle(self) -> Int? { @home.angle(@index.corrected(@position), @setti
 
 // Once counts are lost, what was learned would be applied to the wrong marks, and add to the
 // ripple.
-fn Tracker.forget_spacing(edit self) { @spacing = LearnedSpacing.new(@settings) }
+fn Tracker.forget_learned(edit self) { @learned = LearnedSpacing.new(@settings) }
+
+// A loaded spacing takes the place of learning whenever the angle is known.
+fn Tracker.spacing_in_use(self) -> SpacingInUse {
+  if @loaded is some(wheel) and @angle() is some(angle) { :loaded(wheel, angle) } else { :learned }
+}
 
 // Returns the spacing in use, numbered by position.
-pub fn Tracker.widths(self) -> List<F64>? {
-  if @loaded is some(wheel) and @angle() is some(angle) {
-    renumbered(wheel.widths, from: angle, to: @position)
-  } else {
-    @spacing.widths()
+pub fn Tracker.spacing(self) -> List<F64>? {
+  match @spacing_in_use() {
+    :loaded(wheel, angle) => renumbered(wheel.widths, from: angle, to: @position)
+    :learned => @learned.widths()
   }
 }
 
 // Returns the spacing in use, numbered by angle.
 pub fn Tracker.save_spacing(self) -> List<F64>? {
   if @settings.index_tolerance > 0 { return none }
-  renumbered(try @widths(), from: @position, to: try @angle())
+  renumbered(try @spacing(), from: @position, to: try @angle())
 }
 
 pub fn Tracker.load_spacing(edit self, widths: [F64]) fails Problem {

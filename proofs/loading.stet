@@ -112,6 +112,6 @@ pub fn is_kept_aside(
   plain.update(time, counts, quiet_until)
   loaded.update(time, counts, quiet_until)
   proof_only(
-    identical(loaded.speedometer, plain.speedometer) and identical(loaded.spacing, plain.spacing)
+    identical(loaded.speedometer, plain.speedometer) and identical(loaded.learned, plain.learned)
   )
 }
