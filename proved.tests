@@ -59,5 +59,5 @@ test "a load on either encoder can end in a spacing that's lined up" {
 
   var counter = CounterEncoder.new(options, 256, 0s, 0)
   on_counter = load_on_counter(edit counter, widths, [:sample(0s, 128), :index(130)], 0s)
-  expect on_counter is some(seen) and seen.by_position is some(gaps) and gaps[2] == 4.5
+  expect on_counter is some(seen) and seen.spacing is some(gaps) and gaps[2] == 4.5
 }

@@ -1,18 +1,15 @@
 // What becomes of a loaded spacing, in terms of the calls that a user makes.
 part of proved
 
-// What a user sees of the spacing at one moment.
-pub data Widths { reading: Reading, by_position: List<F64>?, saved: List<F64>? }
-
 // While the angle is known, saving gives the loaded list, scaled to a turn, and the gap that the
 // shaft is in has the width that was loaded for that angle. Otherwise saving gives none.
-spec fn is_lined_up(seen: Widths, loaded: [F64]) -> Bool {
+spec fn is_lined_up(seen: View, loaded: [F64]) -> Bool {
   angle = seen.reading.angle else return seen.saved is none
   saved = seen.saved else return false
-  by_position = seen.by_position else return false
-  saved.size == by_position.size == loaded.size
+  spacing = seen.spacing else return false
+  saved.size == spacing.size == loaded.size
     and 0 <= angle < saved.size
-    and identical(by_position[seen.reading.position.floor_mod(loaded.size)], saved[angle])
+    and identical(spacing[seen.reading.position.floor_mod(loaded.size)], saved[angle])
     and every gap in 0..loaded.size {
       identical(saved[gap], loaded[gap] * (F64(loaded.size) / loaded.sum()))
     }
@@ -25,7 +22,7 @@ pub fn load_on_lines(
   widths: [F64],
   inputs: [LinesInput],
   now: Duration,
-) -> Widths? {
+) -> View? {
   claim if succeeds and result is some(seen) { is_lined_up(seen, widths) }
 
   encoder.load_spacing(widths)
@@ -45,15 +42,7 @@ pub fn load_on_lines(
     }
   }
 
-  widths_on_lines(encoder, now)
-}
-
-fn widths_on_lines(encoder: QuadratureEncoder, now: Duration) -> Widths {
-  Widths {
-    reading: encoder.reading(now),
-    by_position: encoder.spacing(),
-    saved: encoder.save_spacing(),
-  }
+  view_of_lines(encoder, now)
 }
 
 // The same holds for a counter.
@@ -62,7 +51,7 @@ pub fn load_on_counter(
   widths: [F64],
   inputs: [CounterInput],
   now: Duration,
-) -> Widths? {
+) -> View? {
   claim if succeeds and result is some(seen) { is_lined_up(seen, widths) }
 
   encoder.load_spacing(widths)
@@ -82,15 +71,7 @@ pub fn load_on_counter(
     }
   }
 
-  widths_on_counter(encoder, now)
-}
-
-fn widths_on_counter(encoder: CounterEncoder, now: Duration) -> Widths {
-  Widths {
-    reading: encoder.reading(now),
-    by_position: encoder.spacing(),
-    saved: encoder.save_spacing(),
-  }
+  view_of_counter(encoder, now)
 }
 
 // While the angle is unknown, a sample is measured and learned from just as if nothing had been

@@ -1,9 +1,6 @@
 // What the index pulses report, in terms of the calls that a user makes.
 part of proved
 
-// What a user sees of an index pulse, which came `offset` counts forward of the position.
-pub data IndexPulse { before: Reading, offset: Int, reported: Int, after: Reading }
-
 // The shaft has really made `turns` turns between the first index pulse and a later one. If the
 // position and the lost counts miss that by under half a turn, the later pulse reports exactly what
 // they miss it by, unless that's within the tolerance. So with nothing lost, it reports nothing.
@@ -69,12 +66,6 @@ pub fn index_on_lines(
   (first, later)
 }
 
-fn pulse_on_lines(edit encoder: QuadratureEncoder, now: Duration) -> IndexPulse {
-  before = encoder.reading(now)
-  reported = encoder.index_pulse()
-  IndexPulse { before, offset: 0, reported, after: encoder.reading(now) }
-}
-
 // The same holds for a counter, with the counts that it latched at those two pulses.
 pub fn index_on_counter(
   settings: Settings,
@@ -120,13 +111,6 @@ pub fn index_on_counter(
   later = pulse_on_counter(edit encoder, later_latched, now)
   proof anchor_finds_loss(checked, encoder.tracker.index, first, later, turns, settings)
   (first, later)
-}
-
-fn pulse_on_counter(edit encoder: CounterEncoder, latched: Int, now: Duration) -> IndexPulse {
-  before = encoder.reading(now)
-  reported = encoder.index_pulse(latched)
-  offset = wrapping.counts_between(encoder.count, latched, encoder.modulus) else never
-  IndexPulse { before, offset, reported, after: encoder.reading(now) }
 }
 
 // Both encoders' proofs end in this arithmetic, which takes a long search among their other facts.
