@@ -32,6 +32,49 @@ pub type CounterInput =
   | retune(Tuning)
   | load(List<F64>)
 
+// What came of an input that was accepted.
+type Outcome = sampled(Int?) | indexed(IndexPulse) | rehomed | retuned(Tuning) | loaded
+
+// Makes the call that an input stands for, and fails if that's refused. Every history goes through
+// this or `pass_to_counter`, so a new call that's added to them is covered by all the claims.
+fn pass_to_lines(edit encoder: QuadratureEncoder, input: LinesInput, now: Duration) -> Outcome {
+  match input {
+    :sample(time, lines) => :sampled(encoder.update(time, lines))
+    :index => :indexed(pulse_on_lines(edit encoder, now))
+    :rehome => {
+      encoder.rehome()
+      :rehomed
+    }
+    :retune(to) => {
+      encoder.retune(to.stop_timeout, to.window, to.smoothing)
+      :retuned(to)
+    }
+    :load(widths) => {
+      encoder.load_spacing(widths)
+      :loaded
+    }
+  }
+}
+
+fn pass_to_counter(edit encoder: CounterEncoder, input: CounterInput, now: Duration) -> Outcome {
+  match input {
+    :sample(time, count) => :sampled(encoder.update(time, count))
+    :index(latched) => :indexed(pulse_on_counter(edit encoder, latched, now))
+    :rehome => {
+      encoder.rehome()
+      :rehomed
+    }
+    :retune(to) => {
+      encoder.retune(to.stop_timeout, to.window, to.smoothing)
+      :retuned(to)
+    }
+    :load(widths) => {
+      encoder.load_spacing(widths)
+      :loaded
+    }
+  }
+}
+
 // Whether two settings differ only in what can be retuned.
 spec fn is_same_hardware(a: Settings, b: Settings) -> Bool {
   a == Settings { ..b, stop_timeout: a.stop_timeout, window: a.window, smoothing: a.smoothing }

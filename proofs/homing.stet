@@ -14,6 +14,19 @@ pub data Logbook {
   has_rehomed: Bool = false,
 }
 
+// Notes a call that left the encoder at this position.
+fn Logbook.note(edit self, outcome: Outcome, position: Int, settings: Settings) {
+  match outcome {
+    :sampled(counts) => {
+      if counts is none { @has_error = true }
+      @note_position(position, settings)
+    }
+    :indexed(pulse) => @note_pulse(pulse)
+    :rehomed => @is_rehoming = true
+    else => {}
+  }
+}
+
 fn Logbook.note_position(edit self, position: Int, settings: Settings) {
   distance = (i128(position) - @pulse_at).abs()
   if 2 * distance > 3 * i128(settings.counts_per_turn) { @has_strayed = true }
@@ -83,20 +96,8 @@ pub fn home_on_lines(
     invariant is_watched(encoder.tracker, log, settings)
     invariant is_logged(encoder.tracker, log, settings)
 
-    match input {
-      :sample(time, next) => {
-        counts = encoder.update(time, next) catch _ { continue }
-        if counts is none { log.has_error = true }
-        log.note_position(encoder.reading(now).position, settings)
-      }
-      :index => log.note_pulse(pulse_on_lines(edit encoder, now) catch _ { continue })
-      :rehome => {
-        encoder.rehome()
-        log.is_rehoming = true
-      }
-      :retune(to) => encoder.retune(to.stop_timeout, to.window, to.smoothing)
-      :load(widths) => encoder.load_spacing(widths) catch _ { continue }
-    }
+    outcome = pass_to_lines(edit encoder, input, now) catch _ { continue }
+    log.note(outcome, encoder.reading(now).position, settings)
   }
 
   reading = encoder.reading(now)
@@ -120,21 +121,8 @@ pub fn home_on_counter(
     invariant is_watched(encoder.tracker, log, settings)
     invariant is_logged(encoder.tracker, log, settings)
 
-    match input {
-      :sample(time, next) => {
-        counts = encoder.update(time, next) catch _ { continue }
-        if counts is none { log.has_error = true }
-        log.note_position(encoder.reading(now).position, settings)
-      }
-      :index(latched) =>
-        log.note_pulse(pulse_on_counter(edit encoder, latched, now) catch _ { continue })
-      :rehome => {
-        encoder.rehome()
-        log.is_rehoming = true
-      }
-      :retune(to) => encoder.retune(to.stop_timeout, to.window, to.smoothing)
-      :load(widths) => encoder.load_spacing(widths) catch _ { continue }
-    }
+    outcome = pass_to_counter(edit encoder, input, now) catch _ { continue }
+    log.note(outcome, encoder.reading(now).position, settings)
   }
 
   reading = encoder.reading(now)

@@ -30,16 +30,8 @@ pub fn load_on_lines(
   for input in inputs {
     invariant identical(encoder.tracker.loaded, loaded.loaded)
 
-    match input {
-      :sample(time, next) => _ = encoder.update(time, next) catch _ { continue }
-      :index => _ = encoder.index_pulse() catch _ { continue }
-      :rehome => encoder.rehome()
-      :retune(to) => encoder.retune(to.stop_timeout, to.window, to.smoothing)
-      :load(other) => {
-        encoder.load_spacing(other) catch _ { continue }
-        return none
-      }
-    }
+    outcome = pass_to_lines(edit encoder, input, now) catch _ { continue }
+    if outcome is :loaded { return none }
   }
 
   view_of_lines(encoder, now)
@@ -59,16 +51,8 @@ pub fn load_on_counter(
   for input in inputs {
     invariant identical(encoder.tracker.loaded, loaded.loaded)
 
-    match input {
-      :sample(time, next) => _ = encoder.update(time, next) catch _ { continue }
-      :index(latched) => _ = encoder.index_pulse(latched) catch _ { continue }
-      :rehome => encoder.rehome()
-      :retune(to) => encoder.retune(to.stop_timeout, to.window, to.smoothing)
-      :load(other) => {
-        encoder.load_spacing(other) catch _ { continue }
-        return none
-      }
-    }
+    outcome = pass_to_counter(edit encoder, input, now) catch _ { continue }
+    if outcome is :loaded { return none }
   }
 
   view_of_counter(encoder, now)

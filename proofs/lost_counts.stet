@@ -49,15 +49,10 @@ pub fn index_on_lines(
 
   first = pulse_on_lines(edit encoder, now)
   for input in inputs {
+    invariant is_same_hardware(encoder.tracker.settings, settings)
     invariant encoder.tracker.index.is_anchored_at(first.before.position, settings)
 
-    match input {
-      :sample(time, next) => _ = encoder.update(time, next) catch _ { continue }
-      :index => _ = encoder.index_pulse() catch _ { continue }
-      :rehome => encoder.rehome()
-      :retune(to) => encoder.retune(to.stop_timeout, to.window, to.smoothing)
-      :load(widths) => encoder.load_spacing(widths) catch _ { continue }
-    }
+    _ = pass_to_lines(edit encoder, input, now) catch _ { continue }
   }
 
   spec checked = encoder.tracker.index
@@ -98,13 +93,7 @@ pub fn index_on_counter(
     invariant is_same_hardware(encoder.tracker.settings, settings)
     invariant encoder.tracker.index.is_anchored_at(anchor, settings)
 
-    match input {
-      :sample(time, next) => _ = encoder.update(time, next) catch _ { continue }
-      :index(latched) => _ = encoder.index_pulse(latched) catch _ { continue }
-      :rehome => encoder.rehome()
-      :retune(to) => encoder.retune(to.stop_timeout, to.window, to.smoothing)
-      :load(widths) => encoder.load_spacing(widths) catch _ { continue }
-    }
+    _ = pass_to_counter(edit encoder, input, now) catch _ { continue }
   }
 
   spec checked = encoder.tracker.index

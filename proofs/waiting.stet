@@ -41,18 +41,9 @@ pub fn wait_on_lines(
     // Without a pulse, only a cut in those values changes what the speed is worked out from.
     invariant has_only_waited(old encoder.tracker, encoder.tracker, shortest)
 
-    match input {
-      :sample(time, lines) => if is_pulse(encoder.update(time, lines) catch _ { continue }) {
-        return none
-      }
-      :index => _ = encoder.index_pulse() catch _ { continue }
-      :rehome => encoder.rehome()
-      :retune(to) => {
-        encoder.retune(to.stop_timeout, to.window, to.smoothing)
-        shortest = shorter(shortest, to)
-      }
-      :load(widths) => encoder.load_spacing(widths) catch _ { continue }
-    }
+    outcome = pass_to_lines(edit encoder, input, now) catch _ { continue }
+    if is_pulse(outcome) { return none }
+    if outcome is :retuned(to) { shortest = shorter(shortest, to) }
   }
 
   spec from = max(now, old encoder.tracker.sampled_at)
@@ -87,18 +78,9 @@ pub fn wait_on_counter(
   for input in inputs {
     invariant has_only_waited(old encoder.tracker, encoder.tracker, shortest)
 
-    match input {
-      :sample(time, count) => if is_pulse(encoder.update(time, count) catch _ { continue }) {
-        return none
-      }
-      :index(count) => _ = encoder.index_pulse(count) catch _ { continue }
-      :rehome => encoder.rehome()
-      :retune(to) => {
-        encoder.retune(to.stop_timeout, to.window, to.smoothing)
-        shortest = shorter(shortest, to)
-      }
-      :load(widths) => encoder.load_spacing(widths) catch _ { continue }
-    }
+    outcome = pass_to_counter(edit encoder, input, now) catch _ { continue }
+    if is_pulse(outcome) { return none }
+    if outcome is :retuned(to) { shortest = shorter(shortest, to) }
   }
 
   spec from = old encoder.tracker.sampled_at
@@ -107,7 +89,7 @@ pub fn wait_on_counter(
   Wait { reading: encoder.reading(later), shortest }
 }
 
-fn is_pulse(counts: Int?) -> Bool { counts is some(moved) and moved != 0 }
+fn is_pulse(outcome: Outcome) -> Bool { outcome is :sampled(some(moved)) and moved != 0 }
 
 spec fn is_timed_out(tracker: Tracker, shortest: Tuning, now: Duration) -> Bool {
   now - tracker.sampled_at >= shortest.stop_timeout
