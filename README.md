@@ -1,15 +1,29 @@
 # tachometer
 
-A Stet package that turns the pulses of a knob, a wheel or a flow meter into exact travel and smooth
-speed. It times pulses when they're slow and counts them when they're fast, learns how unevenly the
-marks are spaced, and uses a once-per-turn pulse to expose lost counts and give the shaft's angle.
+Knobs, wheels and flow meters report movement as pulses, which come too rarely to count when they're
+slow and too quickly to time when they're fast. This Stet package turns those pulses into an exact
+position and a smooth speed, and changes between timing and counting by itself. It also learns how
+unevenly the marks are spaced, and uses a once-per-turn pulse to expose lost counts and give the
+shaft's angle.
 
-It reads no clock and no pins. You pass in each sample with its time, as a Duration since any
-origin, such as `Clock.monotonic() - started`.
+Add it to your program with this command:
 
     stet add PATH/TO/THIS/FOLDER local/tachometer
 
-## Two signal lines
+The next section is all that most programs need. Before you rely on the speed, look through
+[Limits](#limits). The page ends with [what's proved](#whats-proved) and
+[what's only tested](#whats-only-tested).
+
+## Following an encoder
+
+Make an encoder, call `update` with each sample, and call `reading` whenever you want the position
+and the speed. The package reads no clock and no pins, so you give each call its time. That's a
+Duration since any origin, such as `Clock.monotonic() - started`.
+
+### By its two signal lines
+
+A `QuadratureEncoder` takes the levels of the two lines. Every change of a line is one *count*, and
+the place where it happens is a *mark*. A *gap* is the stretch from one mark to the next.
 
 ```stet
 import local/tachometer { Lines, QuadratureEncoder, Settings }
@@ -30,12 +44,12 @@ fn main() {
 }
 ```
 
-If there's a once-per-turn (index) line, call `knob.index_pulse()` when it rises, after passing in any
-count that it rises with. It doesn't correct the position: a loss is reported beside it, in
-`lost_counts`. An index pulse that doesn't come shows in `index_overdue`. If the index is over one
-count wide, or you can't keep to that order, see "The index's tolerance".
+If there's a once-per-turn line, called the *index*, call `knob.index_pulse()` when it rises, after
+passing in any count that it rises with. "Using the index" says what that gives you.
 
-## A wrapping counter
+### By a wrapping counter
+
+If the hardware does the counting, give a `CounterEncoder` snapshots of its counter.
 
 ```stet
 import local/tachometer { CounterEncoder, Settings }
@@ -57,18 +71,45 @@ fn main() {
 }
 ```
 
-Take snapshots often enough that the counter moves by less than half its range between them. A
-longer move looks like a shorter one the other way. Counts run from 0 to `modulus - 1`, so pass
-`count.floor_mod(modulus)` for a signed counter, and the low 32 bits of a 64-bit one.
+Take snapshots often enough that the counter moves by less than half its range between them. Counts
+run from 0 to `modulus - 1`, so pass `count.floor_mod(modulus)` for a signed counter, and the low 32
+bits of a 64-bit one.
 
-Keep `stop_timeout` at least as long as the time between snapshots plus the time that one count takes
-at the slowest speed that you need. Otherwise the speed can drop to zero between two snapshots, and
-the smoothing then starts afresh. With the default of 1s, a counter that starts at 0 and is read once
-a second as 2, 3, 5, 7, 8, 10 has speeds of 2, 1, 2, 2, 1, 2, whatever the `smoothing`. With
-`stop_timeout: 2s`, a longer `smoothing` evens those out.
+For a longer example, demo/main.stet follows a simulated wheel as it creeps, races, slips, stops and
+backs up. Build it with `stet build demo/main.stet -o tmp/demo`, and run `tmp/demo`.
 
-demo/main.stet follows a simulated wheel as it creeps, races, slips, stops and backs up. Build it
-with `stet build demo/main.stet -o tmp/demo`, and run `tmp/demo`.
+### What you read
+
+| In `reading(now)` | What it is |
+|-|-|
+| `position` | Counts forward since the start, less counts backward. |
+| `direction` | The way that the latest count went. |
+| `speed` | Counts a second, negative when moving backward. |
+| `method` | `:timing` or `:counting`, or none when stopped. |
+| `errors` | Impossible transitions: both lines changed at once, or a counter moved by exactly half its range. |
+| `lost_counts` | What the index shows `position` to be off by. Add it for the true position, if under half a turn is lost between two index pulses, give or take what a tolerance hides. It stays 0 if they never come. |
+| `index_mismatches` | Index pulses that came at the wrong place. |
+| `index_overdue` | Whether a sample since the latest index pulse has left `position` over one and a half turns from it, or from the start before the first. An accepted pulse always clears it, wherever it was latched. |
+| `angle` | Counts forward of home, from 0 to `counts_per_turn - 1`. It's none before the first index pulse, and from an error until the next. |
+| `turns` | Whole turns from home, rounded down. It's none if `angle` is, while rehoming, or if it would overflow. |
+
+A sample or an index pulse fails with a `Problem` if its time is before the last sample's, its count
+is out of range, a latched index is exactly half the range away, or a total would overflow. A call
+that fails changes nothing. Samples may share a timestamp.
+
+### Settings
+
+Only `counts_per_turn` has to be given.
+
+| Setting | Default | What it does |
+|-|-|-|
+| `counts_per_turn` | | With two lines, this is four times the pulses that one line gives in a turn. |
+| `stop_timeout` | `1s` | The speed is zero after this long with no pulse. For a counter, allow for the time between snapshots too. |
+| `window` | `10ms` | How long fast pulses are counted for, and how long bounce is ridden out. For a knob, make it longer than the gap between detents takes. |
+| `smoothing` | `20ms` | The speed filter's time constant, or `0s` for none. For a counter, use several times the time between snapshots. |
+| `index_tolerance` | `0` | How many counts apart two index pulses can be with nothing lost. "Using the index" says how to choose it. Saving and loading a spacing need 0. |
+| `learns_spacing` | `true` | Whether to learn how unevenly the marks are spaced. "Limits" says when to turn it off. |
+| `resolution` | `1us` | How far off a timestamp can be, such as the clock's tick. If you poll the lines, give the time between polls. |
 
 ## Retuning while it runs
 
@@ -101,11 +142,18 @@ fn main() {
   after a start.
 - A shorter `stop_timeout` or `window` shows in a reading at once. A longer one only shows from the
   next count that isn't bounce, since the speed never rises without a pulse. Until then the speed
-  fades and ends as it would have. That count can still be timed across the whole of the new timeout.
-- What a silence has taken off the speed stays off. The next count goes on from what was left, or from
-  its own time if the speed had ended.
+  fades and ends as it would have. That count can still be timed across the whole of the new
+  timeout.
+- What a silence has taken off the speed stays off. The next count goes on from what was left, or
+  from its own time if the speed had ended.
 
-## The index's tolerance
+## Using the index
+
+The index comes at the same place in every turn, so a pulse that comes anywhere else shows that
+counts were lost. It doesn't correct the position. The loss is reported beside that, in
+`lost_counts`. A pulse that doesn't come shows in `index_overdue`.
+
+### Its tolerance
 
 An index rises at one end going forward and at the other going back, and a pulse that's passed in
 before its count is one position further out. `index_tolerance` has to cover that, or a sound index
@@ -116,28 +164,30 @@ reports a loss. The index's *width* is the number of positions at which it can b
 | just after the count that it rises with | the width less 1 | 0 | 3 |
 | just before that count, or either way, as in a race | the width plus 1 | 2 | 5 |
 
-So for a tolerance of 0, use an index that's one count wide, and call `update` first and then
-`index_pulse`. On a counter, the first row applies if the latched count always includes that count.
+On a counter, the first row applies if the latched count always includes that count.
 
-A tolerance hides losses. One pulse can come as far from another as the table gives, so a loss can
-go unreported up to that plus the tolerance, which is twice the table's value if you use it. With 5,
-a loss of 10 can hide, and a loss that's reported can be out by 5. Small losses add up until they show.
+### Angle and turns
 
-## Angle and turns
+Home is where the first index pulse came, which on a counter is its latched count. `angle` and
+`turns` give the travel from there, which is the change in `position + lost_counts`. So one count
+behind home is the last angle of turn -1. After an impossible transition both are none until the
+next index pulse, and then go on from the same home.
 
-Home is where the first index pulse came, which on a counter is its latched count. `angle` and `turns`
-give the travel from there, which is the change in `position + lost_counts`. So one count behind home
-is the last angle of turn -1. After an impossible transition both are none until the next index
-pulse, and then go on from the same home.
+Call `rehome()` to count the turns afresh, as at a limit switch. `turns` is none until the next
+index pulse, and home then moves by whole turns to be nearest that pulse. The angle isn't changed.
 
-Call `rehome()` to count the turns afresh, as at a limit switch. `turns` is none until the next index
-pulse, and home then moves by whole turns to be nearest that pulse. The angle isn't changed.
+## Uneven marks
 
-A stray index pulse can't be told from lost counts, so it shifts the angle and a loaded spacing until
-the next true one. A loss is only known up to whole turns. So after a loss of half a turn or more, or
-stray pulses that look like one, `turns` can be out until you rehome.
+No wheel's marks are quite evenly spaced, which would show as a ripple in the speed. So the encoder
+learns their spacing from two steady turns in a row, and from then on corrects the speed at any pace
+and in both directions. It learns afresh after an error or a misplaced index. `spacing()` returns
+the width of each gap in counts, whether learned or loaded, numbered by position.
 
-## Measuring a wheel once
+A turn has a *pause* if one of its gaps takes more than four times that turn's average gap, the
+average including it. If either of the two turns has one, they teach nothing, and what was learned
+before still corrects the speed. Detents of four counts are within that limit.
+
+### Measuring a wheel once
 
 Learned spacing is lost at each power-up and each error, and a wheel that never runs steadily can't
 learn it. So measure the wheel on a steady drive, save its spacing, and load that from then on.
@@ -179,87 +229,130 @@ fn main() {
 }
 ```
 
-- Item n of the list is the width of the gap at angle n, in counts. `save_spacing()` gives none if the
-  angle is unknown or there's no spacing.
+- Item n of the list is the width of the gap at angle n, in counts. `save_spacing()` gives none if
+  the angle is unknown or there's no spacing.
 - You can load a list at any time, and write one by hand. It needs `counts_per_turn` finite widths
   above 0, whose sum is within 0.1% of `counts_per_turn`, and it's scaled to add up to a turn. A gap
   may be wider than four counts. Any other list fails with `:invalid_spacing`.
 - While the angle is known, the loaded spacing corrects the speed from the next count on, even with
-  `learns_spacing` off, and nothing is learned. While it's unknown, the encoder learns as usual. Only
-  loading again discards the list.
-- With an `index_tolerance` above 0, the index doesn't pick out one mark. Saving then gives none, and
-  loading fails with `:inexact_index`.
-
-## What you read
-
-| `reading(now)` | |
-|-|-|
-| `position` | Counts forward since the start, less counts backward. |
-| `direction` | The way that the latest count went. |
-| `speed` | Counts a second, negative when moving backward. |
-| `method` | `:timing` or `:counting`, or none when stopped. |
-| `errors` | Impossible transitions: both lines changed at once, or a counter moved by exactly half its range. |
-| `lost_counts` | What the index shows `position` to be off by. Add it for the true position, if under half a turn is lost between two index pulses, give or take what a tolerance hides. It stays 0 if they never come. |
-| `index_mismatches` | Index pulses that came at the wrong place. |
-| `index_overdue` | Whether a sample since the latest index pulse has left `position` over one and a half turns from it, or from the start before the first. An accepted pulse always clears it, wherever it was latched. |
-| `angle` | Counts forward of home, from 0 to `counts_per_turn - 1`. It's none before the first index pulse, and from an error until the next. |
-| `turns` | Whole turns from home, rounded down. It's none if `angle` is, while rehoming, or if it would overflow. |
-
-`spacing()` returns the width of each gap between marks, whether learned or loaded, numbered by
-position. A sample or an index pulse fails with a `Problem` if its time is before the last sample's,
-its count is out of range, a latched index is exactly half the range away, or a total would overflow.
-
-| Setting | Default | |
-|-|-|-|
-| `counts_per_turn` | | With two lines, four times the pulses that one line gives in a turn. |
-| `stop_timeout` | `1s` | The speed is zero after this long with no pulse. For a counter, allow for the time between snapshots too. |
-| `window` | `10ms` | How long fast pulses are counted for, and how long bounce is ridden out. For a knob, make it longer than the gap between detents takes. |
-| `smoothing` | `20ms` | The speed filter's time constant, or `0s` for none. For a counter, use several times the time between snapshots. |
-| `index_tolerance` | `0` | How many counts apart two index pulses can be with nothing lost. Use the index's width plus 1 if it can race with a count, or less 1 if each pulse comes after its count. Saving and loading need 0. |
-| `learns_spacing` | `true` | Turn it off if the speed really varies alike in every turn, as a crank's does, or the shaft hesitates at the same place in each, too briefly to count as a pause (see below). |
-| `resolution` | `1us` | How far off a timestamp can be, such as the clock's tick. If you poll the lines, give the time between polls. |
+  `learns_spacing` off, and nothing is learned. While it's unknown, the encoder learns as usual.
+  Only loading again discards the list.
+- With an `index_tolerance` above 0, the index doesn't pick out one mark. Saving then gives none,
+  and loading fails with `:inexact_index`.
 
 ## How the speed is found
 
-- Slow pulses are each timed. At 8 counts in a window it changes to counting, and below 4 it changes
-  back. A window starts and ends on a pulse, so no fraction of a count is lost.
+- Slow pulses are each timed. At 8 counts in a `window` the encoder changes to counting, and below 4
+  it changes back. A window starts and ends on a pulse, so no fraction of a count is lost.
 - A measurement lasts at least one `resolution`, and a window is rounded up to whole ones. So equal
-  bursts of pulses, one in each `resolution`, settle at their true speed. The first speed after a start
-  or a turn round is taken from the first two counts, and can be far too high.
-- Once a pulse is overdue, the speed is at most two gaps in the time since the last one, so it fades
-  until the timeout.
-- So until it's learned, a gap of over twice the average makes the speed dip, as with missing teeth
-  or a knob's detents. It comes back with the quicker pulses after the gap. For no dip, make `window`
-  longer than such a gap takes.
-- After a gap that's within the `window`, counts that are over four times as quick are a *bunch*.
-  Neither method ends a measurement in a bunch, so a knob is measured over whole detents. A bunch
-  lasts no longer than the gap before it did, so a real leap in speed shows up to that much later.
-- That's the limit for a knob. It reads true if its gap is within the `window`, and each quick count
-  takes under a quarter as long as the gap, and less in all. A counter has to be read often enough to
-  show that. Softer detents look like changes of pace: 60, 15, 15 and 15ms average 52, for a true 38.
-- Once a knob's gap outlasts the `window`, its quick counts are measured on their own. Their speed is
-  held for a `window` and then fades, so it reads too fast, and the method can change at each detent.
-  With a 100ms `window`, counts of 120, 4, 4 and 4ms read from 9 to 93 and average 79, for a true 30.
-  So choose the `window` for the slowest turning. A learned or loaded spacing also mends this, and a
-  `smoothing` of many detents mends the average.
-- Contact bounce that's over within a `window` adds no speed, whichever way the shaft goes on, since
-  the next count is timed from before it. If the shaft turns round within a `window` of earlier bounce,
-  that's taken for part of it, and the first speed back reads low.
-- Rocking over one mark gives no speed of its own. If it goes on for over three windows and the shaft
-  then leaves the other way, or after the timeout, that's timed from the very last crossing.
-- Spacing is learned from two steady turns in a row, and from then on corrects the speed at any pace
-  and in both directions. It's learned afresh after an error or a misplaced index.
-- A turn has a pause if one of its gaps takes more than four times that turn's average gap, the
-  average including it. If either of the two turns has one, they teach nothing, and what was learned
-  before still corrects the speed. Detents of four counts and two missing teeth are within the limit.
-- Times alone can't tell a pause from a wide gap, so the limit cuts both ways. A real gap wider than
-  four counts is never learned, and nor is the rest of that wheel. A shorter pause at the same place
-  in every turn still is learned as a gap, unless `learns_spacing` is off. The limit is on the times
-  as they came, so a changing pace can move it by up to about 3% of the gap's width.
+  bursts of pulses, one in each `resolution`, settle at their true speed.
+- The measurements are averaged over about the `smoothing` time. That starts afresh after a stop or
+  a turn round.
+- Once a pulse is overdue, the speed is at most two gaps in the time since the last one. So it
+  fades, and it's zero at the `stop_timeout`.
+- After a gap that's within the `window`, counts that are over four times as quick are a *bunch*. No
+  measurement ends in a bunch, so a knob is measured over whole detents. A bunch lasts no longer
+  than the gap before it did.
+- Crossing one mark back and forth gives no speed of its own. Contact bounce that's over within a
+  `window` adds none either, since the next count is timed from before it.
 
-A sample takes about 25 to 50 ns on average (bench/main.stet). Learning keeps a few numbers for each
-count in a turn, and goes through them in the call that completes a turn. A loaded spacing keeps two
-more, which only loading, saving and `spacing()` go through.
+A sample takes about 15 to 50 ns on average, as bench/main.stet shows. Learning keeps a few numbers
+for each count in a turn, and goes through them in the call that completes a turn. A loaded spacing
+keeps two more, which only loading, saving and `spacing()` go through.
+
+## Limits
+
+### Starting and stopping
+
+- **The first speed after a start or a turn round can be far too high,** since it's taken from just
+  the first two counts. If your pulses come in bursts or detents, wait for a few of those before you
+  use it.
+- **A real leap in speed can show late.** If it's over fourfold, it looks like a bunch, and shows up
+  to one gap later. A `window` that's shorter than that gap avoids this.
+- **One count after a halt can raise a faded speed, if the last counts before it shared a
+  timestamp.** Those have no time of their own, so they're measured with the next count. After
+  bursts of 30 and 400ms at rest, a speed that had faded from 1500 to 5 reads 75. To avoid it, give
+  each count its own time.
+
+### Noise and bounce
+
+- **Noise of one count either way defeats any `smoothing`,** since each turn round starts the speed
+  afresh. On a counter that's read every 1ms, it makes a true 100 read from -1000 to 1000, and a
+  shaft at rest can read the same. Filter the count before you pass it in, or take snapshots far
+  enough apart that the shaft moves by more than the noise.
+- **A glitch on the line that's next to change makes a moving shaft read as still.** It looks like
+  an early count and then a step back. One of 2us can make a true 10 read 57 and then 0, and 20 and
+  5 at the next two counts. The position stays right. Filter out such glitches before you pass the
+  lines in.
+- **Rocking for over three windows is timed from its last crossing,** if the shaft then turns round
+  or moves on after the timeout. Bounce at the end of that can't be told from the rocking, and can
+  add speed. A `window` of at least a third of the rocking's length avoids this.
+- **A turn round within a `window` of earlier bounce reads low at first,** since it's taken for part
+  of the bounce. Keep the `window` no longer than you need.
+- **Bounce can give a speed to a count that comes just after the timeout.** If the count is within
+  the timeout of the last bounce, it reads as at most one gap in a timeout, and not as zero. No
+  setting changes that, but you can take so low a speed for a stop.
+
+### Knobs and wide gaps
+
+- **Until it's learned, a gap of over twice the average makes the speed dip,** as with missing teeth
+  or a knob's detents. It comes back with the quicker pulses after the gap. For no dip, make
+  `window` longer than such a gap takes.
+- **A knob reads too fast once its gap outlasts the `window`,** and the method can change at each
+  detent. Its quick counts are then measured on their own. With a 100ms `window`, counts of 120, 4,
+  4 and 4ms read from 9 to 93 and average 79, for a true 30. So choose the `window` for the slowest
+  turning. A learned or loaded spacing also mends this, and a `smoothing` of many detents mends the
+  average.
+- **Soft detents look like changes of pace.** To make a bunch, each quick count has to take under a
+  quarter as long as the gap, and all of them together less than it, and a counter has to be read
+  often enough to show that. Counts of 60, 15, 15 and 15ms average 52, for a true 38. Use a learned
+  or loaded spacing, or a long `smoothing`.
+
+### Learning the spacing
+
+- **A real gap that's wider than four counts is never learned,** and nor is the rest of that wheel,
+  since times alone can't tell it from a pause. A changing pace can move that limit by up to about
+  3% of the gap's width. Write the spacing by hand, and load it.
+- **Two missing teeth are only within the pause limit at one count a tooth.** On the two lines a
+  tooth is four counts, so one missing tooth leaves a gap of five, and two leave a gap of nine. Load
+  the spacing. For 60 teeth with two missing, that's one width of 8.7 and 231 of 29/30.
+- **A wait that's too short to be a pause is learned as a gap,** if it comes at the same place in
+  every turn. So is a speed that varies alike in every turn, as a crank's does. Turn
+  `learns_spacing` off.
+- **With four counts in a turn or fewer, nothing is a pause,** since no gap can take over four times
+  the average. A pump whose counts take 900, 25, 25 and 25ms comes to read 4.1, even while it moves
+  at 40. Turn `learns_spacing` off.
+- **One slow patch can be learned as spacing.** On an even wheel of 1000 counts, 100 that took 45%
+  longer in one turn can make a steady 1000 read from 943 to 1352. More steady turns average that
+  out. To rule it out, load a spacing or turn `learns_spacing` off.
+- **A huge `counts_per_turn` takes about 8 bytes for each count of a steady run,** since the turn
+  that's being timed never ends. That's 660 MB for a day at 1000 counts a second. Turn
+  `learns_spacing` off for a scale or a meter that has no turn.
+
+### Counters
+
+- **A move of over half the range looks like a shorter one the other way.** Take snapshots more
+  often.
+- **The speed can drop to zero between two snapshots,** and the smoothing then starts afresh. With
+  the default timeout, a counter that starts at 0 and is read once a second as 2, 3, 5, 7, 8, 10 has
+  speeds of 2, 1, 2, 2, 1, 2, whatever the `smoothing`. Keep `stop_timeout` at least as long as the
+  time between snapshots plus the time that one count takes at the slowest speed that you need.
+- **If the snapshots stop, the speed is held until the timeout.** Go on taking them at rest.
+- **A snapshot of several counts is averaged over any standstill before it** that's shorter than the
+  timeout. So 100 counts in 10ms after 890ms at rest read 111 and not 10,000, for one snapshot. A
+  shorter `stop_timeout` makes that rarer.
+
+### The index
+
+- **A tolerance hides losses.** One pulse can come as far from another as the table under "Its
+  tolerance" gives, so a loss can go unreported up to that plus the tolerance. With 5, a loss of 10
+  can hide, and a loss that's reported can be out by 5. Small losses add up until they show. For a
+  tolerance of 0, use an index that's one count wide, and pass each pulse in after its count.
+- **A stray index pulse can't be told from lost counts,** so it shifts the angle and a loaded
+  spacing until the next true one. Filter the index line, and watch `index_mismatches`.
+- **A loss is only known up to whole turns.** After a loss of half a turn or more, or stray pulses
+  that look like one, `lost_counts` and `turns` can be out by whole turns. Rehome to count the turns
+  afresh.
 
 ## What's proved
 
@@ -271,11 +364,11 @@ position, even by bounce. A counter only sees that the shaft has stood still fro
   cancel, and neither a wrap nor learning changes the position. A longer jump can go unnoticed.
 - An impossible transition adds one error, and leaves the position and the direction alone.
 - Between moves, the speed never rises or changes sign, whatever else is passed in and however it's
-  retuned. It's zero once the stopping timeout has gone by. That's the shortest timeout that's been in
-  use since the last move, so retuning to a longer one doesn't put it off.
-- From the second move on, the speed is never against the latest one. The exception is one count back
-  over the mark just crossed, which may be bounce. The speed can then keep its old sign, until the
-  shaft is seen to stand for over a `window`.
+  retuned. It's zero once the stopping timeout has gone by. That's the shortest timeout that's been
+  in use since the last move, so retuning to a longer one doesn't put it off.
+- From the second move on, the speed is never against the latest one. The exception is one count
+  back over the mark just crossed, which may be bounce. The speed can then keep its old sign, until
+  the shaft is seen to stand for over a `window`.
 - A move that goes the same way as the one before, and is later than it, gives a speed in that
   direction, unless the shaft was seen to stand between them for the whole of the present timeout. A
   snapshot of several counts always gives one, if it's later than the snapshot before. That speed
@@ -283,11 +376,12 @@ position, even by bounce. A counter only sees that the shaft has stood still fro
 - A new encoder's first speed is exactly its counts over their time, with nothing loaded. That's for
   its first two counts on the lines, if they go the same way within the timeout, or a first snapshot
   of several counts.
-- `index_pulse` returns exactly how far `position + lost_counts` has drifted from the shaft since the
-  first index pulse, or 0 if that's within the tolerance. This needs the drift to be under half a
-  turn, and those two pulses to come at exactly the same place on the wheel. A wide index or a stray
-  pulse can hide a loss, or show a false one.
-- What `index_pulse` returns is added to `lost_counts`, and counted in `index_mismatches` unless it's 0.
+- `index_pulse` returns exactly how far `position + lost_counts` has drifted from the shaft since
+  the first index pulse, or 0 if that's within the tolerance. This needs the drift to be under half
+  a turn, and those two pulses to come at exactly the same place on the wheel. A wide index or a
+  stray pulse can hide a loss, or show a false one.
+- What `index_pulse` returns is added to `lost_counts`, and counted in `index_mismatches` unless
+  it's 0.
 - Whatever is passed in, `angle` and `index_overdue` follow the rules under "Angle and turns" and
   "What you read". So does `turns`, until an index pulse follows a rehoming. That pulse leaves home
   nearest it, or behind it on a tie.
@@ -307,17 +401,25 @@ position, even by bounce. A counter only sees that the shaft has stood still fro
   modulus that's out of range panics in your own code, before the call. That includes a `window` of
   `0s` for `retune`, so check any value that comes from outside.
 
-These are only tested, on simulated signals and no real hardware:
+## What's only tested
 
-- The value of the speed after the first, that it's finite, its smoothness, how fast it fades, and
-  the choice of method. That includes knobs within the limit above, and equal bursts. Other uneven
-  pulses are mostly tested with a long `smoothing`, and can read too high without it.
-- That bounce adds no speed, and doesn't put off the timeout. NOTES.md has the edge cases.
-- How a new `window` and `smoothing` change the speed's value and the method, and that one count
-  doesn't bring back a speed that had faded or ended.
-- The learned spacing: which of the turns with no pause it comes from, how they're averaged, how
+The rest is tested on simulated signals, and on no real hardware.
+
+- The tests check the value of the speed after the first, that it's finite, its smoothness, how fast
+  it fades, and the choice of method. That includes knobs whose quick counts make a bunch, and equal
+  bursts. Other uneven pulses are mostly tested with a long `smoothing`, and can read too high
+  without it.
+- They check that bounce adds no speed, within the limits above, and doesn't put off the timeout.
+- They check how a new `window` and `smoothing` change the speed's value and the method, and that
+  one count doesn't bring back a speed that had faded or ended, apart from the limit on shared
+  timestamps.
+- They check which of the turns with no pause a spacing is learned from, how those are averaged, how
   it corrects the speed, and when it's forgotten.
-- Which lists can be loaded, how a loaded spacing corrects the speed, and saving what was learned.
-- That `turns` goes on from the new home after a rehoming.
-- A loss of exactly half a turn, the advice on `index_tolerance`, and how much a wide index hides.
-- That a counter's speed is unbroken if `stop_timeout` is as long as this page asks.
+- They check which lists can be loaded, how a loaded spacing corrects the speed, and saving what was
+  learned.
+- They check that `turns` goes on from the new home after a rehoming.
+- They check a loss of exactly half a turn, the advice on `index_tolerance`, and how much a wide
+  index hides.
+- They check that a counter's speed is unbroken if `stop_timeout` is as long as this page asks.
+
+The figures for time and memory were measured by hand.
