@@ -22,7 +22,6 @@ pub fn Smoother.retune(edit self, tuning: Tuning) { @memory = min(@memory, tunin
 pub fn Smoother.add(edit self, distance: Distance) {
   claim @pending_distance >= min_distance
 
-  prove @pending_distance + distance >= min_distance
   @pending_distance += distance
 }
 

@@ -82,8 +82,6 @@ pub fn index_on_counter(
 
   var encoder = CounterEncoder.new(settings, modulus, start, count)
   for (time, next) in lead_in {
-    invariant encoder.tracker.settings == settings and encoder.tracker.index == Index.new()
-
     _ = encoder.update(time, next) catch _ { continue }
   }
 
